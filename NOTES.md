@@ -1,0 +1,23 @@
+# Notes
+
+## Open questions
+SPEC.md is a brief, so these were decided here. Each changes what a trace means.
+- **Which protocol?** SPEC.md names none. A swap takes three messages: request, accept and confirm.
+  Each peer changes role as it sends its reply, so both hold one role while an accept is on the
+  link. That isn't an agreed state. The new roles are agreed when the confirm arrives.
+- **How does the other peer learn of a timeout?** Whichever timer runs out first resets the link at
+  once, for both peers, and drops what's in flight. A reset that had to travel couldn't promise
+  that both go back.
+- **What's a stall?** A negotiation that timed out. What "ran long" is for the engineer to say, when
+  they search a run's outcomes.
+- **Do peers retry for ever?** No. A script says how often, so that a trace has a bounded size.
+- **Who may have an account?** Anyone who can reach the service. Nothing is shared between accounts.
+
+## Rules that must always hold
+1. The same script and seed always give me the same trace.
+2. A peer's n-th back-off is within its window, which doubles with each collision, up to my cap.
+3. When a negotiation times out, both peers go back to the roles that they last agreed on.
+4. The peers never agree to both be host, or to both be device.
+5. A run counts each of my seeds exactly once, even if the server crashes, and what it lists and
+   exports for a seed is what that seed's trace shows.
+6. No other engineer can see or change my scripts and runs.
