@@ -1,0 +1,52 @@
+// What an engineer submits: how each peer behaves, and how they back off. Times are microseconds.
+import json { Json }
+
+const hour_us = 3_600_000_000
+
+// These bound the size of one trace.
+const max_asks = 100
+pub const max_retries = 100
+
+pub type Micros = Int where 0 <= it <= hour_us
+pub type PositiveMicros = Int where 1 <= it <= hour_us
+pub type Retries = Int where 0 <= it <= max_retries
+
+pub type Side = a | b
+pub Side is Json
+
+pub fn Side.other(self) -> Side {
+  if self is :a { :b } else { :a }
+}
+
+pub type Answer = accept | reject | ignore
+
+pub type AskTimes = List<Micros>
+  where it.size <= max_asks and it.is_sorted(), "must have at most 100 times, earliest first"
+
+pub type Answers = List<Answer> where 1 <= it.size <= 2 * max_asks, "must have 1 to 200 answers"
+
+pub data PeerScript {
+  asks_at_us: AskTimes = [],
+  answers: Answers = [:accept],
+  answer_delay_us: Micros = 0,
+  link_delay_us: PositiveMicros,  // How long this peer's messages take to reach the other.
+  timeout_us: PositiveMicros,
+}
+
+// Returns the answer to give after `given` others. The last one repeats.
+pub fn PeerScript.answer_after(self, given: Size) -> Answer {
+  @answers[min(given, @answers.size - 1)]
+}
+
+pub data Backoff {
+  first_window_us: PositiveMicros,
+  max_window_us: PositiveMicros,
+  max_retries: Retries = 16,
+} where first_window_us <= max_window_us, "max_window_us can't be less than first_window_us"
+
+pub data Script { first_host: Side = :a, a: PeerScript, b: PeerScript, backoff: Backoff }
+pub Script is Json { is_saved = true }
+
+pub fn Script.peer(self, side: Side) -> read PeerScript {
+  if side is :a { @a } else { @b }
+}
