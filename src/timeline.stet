@@ -1,0 +1,67 @@
+// The events of one negotiation.
+import format { Flat }
+import json { Json }
+import random { Rng }
+import ./roles { Roles }
+import ./script { Backoff, Side }
+import ./waits { Wait, is_in_window }
+
+pub type Action =
+  | asked
+  | backed_off(Wait)  // The other's request arrived while its own was unanswered.
+  | gave_up           // The same, but it has no retries left.
+  | heard_request
+  | ignored
+  | rejected
+  | heard_rejection
+  | accepted
+  | confirmed
+  | agreed
+  | timed_out
+
+pub Action is Json { tag = :member("action") }
+
+// `roles` are as the action left them.
+pub data Event is Json { at_us: Int, peer: Side, action: Flat<Action>, roles: Roles }
+
+pub spec fn backoffs_in(events: [Event], side: Side) -> Int {
+  events.count(event => event.peer == side and event.action.value is :backed_off(_))
+}
+
+// A peer's n-th back-off is numbered n, and lies within the n-th window.
+pub spec fn keeps_to_windows(events: [Event], backoff: Backoff) -> Bool {
+  every i in 0..events.size {
+    if events[i].action.value is :backed_off(wait) {
+      wait.collision == backoffs_in(events[..i], events[i].peer) + 1 and is_in_window(wait, backoff)
+    }
+  }
+}
+
+pub type Timeline {
+  pub readonly backoff: Backoff,
+  pub readonly events: List<Event> = [],
+  backoffs_by_a: Size = 0,
+  backoffs_by_b: Size = 0,
+}
+  claim keeps_to_windows(@events, @backoff)
+  claim @backoffs_by_a == backoffs_in(@events, :a) and @backoffs_by_b == backoffs_in(@events, :b)
+
+pub fn Timeline.new(backoff: Backoff) -> Timeline { Timeline { backoff } }
+
+pub fn Timeline.backoffs_by(self, side: Side) -> Size {
+  if side is :a { @backoffs_by_a } else { @backoffs_by_b }
+}
+
+pub fn Timeline.add(edit self, at_us: Int, peer: Side, action: Action, roles: Roles) {
+  proved require action is not :backed_off(_)
+
+  @events.push(Event { at_us, peer, action: Flat(action), roles })
+}
+
+// Draws and records the peer's next back-off, and returns its delay.
+pub fn Timeline.back_off(edit self, at_us: Int, peer: Side, roles: Roles, edit rng: Rng) -> Int {
+  wait = waits.draw(@backoff, @backoffs_by(peer) + 1, edit rng)
+  @events.push(Event { at_us, peer, action: Flat(:backed_off(wait)), roles })
+  if peer is :a { @backoffs_by_a += 1 } else { @backoffs_by_b += 1 }
+  wait.delay_us
+}
