@@ -1,0 +1,87 @@
+// The first half of a negotiation: the peers ask, collide and back off until one request is heard.
+import random { Rng }
+import ./roles { Roles }
+import ./script { Script, Side }
+import ./timeline { Timeline }
+
+// What a peer brings to a negotiation: when it first wants to ask, and its source of delays.
+pub data Entrant { asks_at_us: Int?, rng: Rng }
+
+pub data Heard { by: Side, at_us: Int }
+
+type Request = to_send(at_us: Int) | unanswered | nothing
+
+type Peer {
+  side: Side,
+  rng: Rng,
+  request: Request,
+
+  // When the other's requests will arrive. On a slow link its retry can follow the last one out.
+  arrivals: Deque<Int> = Deque(),
+}
+
+fn Peer.new(side: Side, entrant: Entrant) -> Peer {
+  request: Request = if entrant.asks_at_us is some(at_us) { :to_send(at_us) } else { :nothing }
+  Peer { side, rng: entrant.rng, request }
+}
+
+type Move = receive | send
+data Turn { at_us: Int, move: Move }
+
+// A request that arrives just as the peer was about to ask is heard first.
+fn Peer.next_turn(self) -> Turn? {
+  arrival = @arrivals.first()
+  if @request is :to_send(at_us) and not (arrival is some(first) and first <= at_us) {
+    return Turn { at_us, move: :send }
+  }
+
+  Turn { at_us: try arrival, move: :receive }
+}
+
+// Within one microsecond, both peers receive before either sends, and a goes before b.
+fn first_of(a: Turn?, b: Turn?) -> (Side, Turn)? {
+  of_a = a else return (:b, try b)
+  of_b = b else return (:a, of_a)
+  is_b_first = (of_b.at_us, Int(of_b.move)) < (of_a.at_us, Int(of_a.move))
+  if is_b_first { (:b, of_b) } else { (:a, of_a) }
+}
+
+// Returns none if no request is heard before the deadline.
+pub fn contend(
+  script: Script,
+  entrant_a: Entrant,
+  entrant_b: Entrant,
+  roles: Roles,
+  deadline_us: Int,
+  edit timeline: Timeline,
+) -> Heard? {
+  var a = Peer(:a, entrant_a), b = Peer(:b, entrant_b)
+  loop {
+    (side, turn) = try first_of(a.next_turn(), b.next_turn())
+    at_us = turn.at_us
+    if at_us >= deadline_us { return none }
+
+    edit peer = if side is :a { a } else { b }
+    if turn.move is :send {
+      peer.request = :unanswered
+      timeline.add(at_us, side, :asked, roles)
+      edit receiver = if side is :a { b } else { a }
+      receiver.arrivals.push_back(at_us + script.peer(side).link_delay_us)
+    } else if peer.request is :unanswered {
+      peer.arrivals.pop_front()
+      peer.collide(at_us, roles, edit timeline)
+    } else {
+      timeline.add(at_us, side, :heard_request, roles)
+      return Heard { by: side, at_us }
+    }
+  }
+}
+
+fn Peer.collide(edit self, at_us: Int, roles: Roles, edit timeline: Timeline) {
+  if timeline.backoffs_by(@side) < timeline.backoff.max_retries {
+    @request = :to_send(at_us + timeline.back_off(at_us, @side, roles, edit @rng))
+  } else {
+    @request = :nothing
+    timeline.add(at_us, @side, :gave_up, roles)
+  }
+}

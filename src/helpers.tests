@@ -1,0 +1,24 @@
+// Shared by the simulator's tests.
+import ./script { Backoff, PeerScript, Script }
+import ./timeline { Action, Event }
+
+// Nobody asks. A message from a takes 10 us, and one from b takes 20.
+pub const quiet = Script {
+  a: PeerScript { link_delay_us: 10, timeout_us: 1000 },
+  b: PeerScript { link_delay_us: 20, timeout_us: 1000 },
+  backoff: Backoff { first_window_us: 16, max_window_us: 256 },
+}
+
+// Writes each event as in "10 b heard_request".
+pub fn told(events: [Event]) -> List<Text> {
+  events.map(event => {
+    action: Action = event.action.value
+    what = if action is :backed_off(wait) {
+      "backed_off {wait.delay_us}/{wait.window_us}"
+    } else {
+      "{action}"
+    }
+
+    "{event.at_us} {event.peer.name} {what}"
+  })
+}
