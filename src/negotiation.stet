@@ -1,0 +1,123 @@
+// One negotiation, from its first request until it's agreed, rejected or timed out.
+import json { Json }
+import ./contention { Entrant, Heard }
+import ./roles { Roles }
+import ./script { Answer, Script, Side }
+import ./timeline { Action, Event, Timeline }
+
+pub type Ending = swapped | rejected | timed_out
+
+pub data Negotiation is Json {
+  ending: Ending,
+  started_us: Int,
+  ended_us: Int,
+  roles_before: Roles,
+  roles_after: Roles,
+  events: List<Event>,
+}
+
+pub fn Negotiation.duration_us(self) -> Int { @ended_us - @started_us }
+
+pub fn Negotiation.has(self, side: Side, action: Action) -> Bool {
+  @events.any(event => event.peer == side and event.action.value == action)
+}
+
+// Both peers see a collision, unless a timeout comes between them. It counts once either way.
+pub fn Negotiation.collisions(self) -> Int {
+  max(collisions_seen(@events, :a), collisions_seen(@events, :b))
+}
+
+fn collisions_seen(events: [Event], side: Side) -> Int {
+  events.count(event => event.peer == side and event.action.value is :backed_off(_) | :gave_up)
+}
+
+// What a peer would do in the next negotiation.
+pub data Intent { entrant: Entrant, answer: Answer }
+
+// Returns none if neither peer wants to ask.
+pub fn negotiate(script: Script, a: Intent, b: Intent, agreed: Roles) -> Negotiation? {
+  started_us = try earliest(a.entrant.asks_at_us, b.entrant.asks_at_us)
+  timer = try first_timer(script, a.entrant.asks_at_us, b.entrant.asks_at_us)
+  var link = Link { roles: agreed, deadline_us: timer.ends_us, timeline: Timeline(script.backoff) }
+  heard =
+    contention.contend(script, a.entrant, b.entrant, agreed, timer.ends_us, edit link.timeline)
+  settled = if heard is some(request) {
+    link.handshake(script, request, if request.by is :a { a.answer } else { b.answer })
+  } else {
+    none
+  }
+
+  (ending, ended_us) = settled else link.reset(timer.peer, agreed)
+  Negotiation {
+    ending,
+    started_us,
+    ended_us,
+    roles_before: agreed,
+    roles_after: link.roles,
+    events: link.timeline.events,
+  }
+}
+
+// ## Timers
+
+data Timer { peer: Side, ends_us: Int }
+
+fn earliest(x: Int?, y: Int?) -> Int? {
+  first = x else return y
+  min(first, y else first)
+}
+
+// A peer's timer starts when it first asks or a request first reaches it. In a tie, a's is first.
+fn first_timer(script: Script, a_asks_us: Int?, b_asks_us: Int?) -> Timer? {
+  a_starts_us = try earliest(a_asks_us, b_asks_us.map(at_us => at_us + script.b.link_delay_us))
+  b_starts_us = try earliest(b_asks_us, a_asks_us.map(at_us => at_us + script.a.link_delay_us))
+  of_a = Timer { peer: :a, ends_us: a_starts_us + script.a.timeout_us }
+  of_b = Timer { peer: :b, ends_us: b_starts_us + script.b.timeout_us }
+  if of_b.ends_us < of_a.ends_us { of_b } else { of_a }
+}
+
+// ## The handshake
+
+type Link { roles: Roles, deadline_us: Int, timeline: Timeline }
+
+// Plays out the answer to a request. Returns none if that isn't settled before the deadline.
+fn Link.handshake(edit self, script: Script, heard: Heard, answer: Answer) -> (Ending, Int)? {
+  (answerer, asker) = (heard.by, heard.by.other())
+  answered_us = heard.at_us + script.peer(answerer).answer_delay_us
+  answer_arrives_us = answered_us + script.peer(answerer).link_delay_us
+  match answer {
+    :ignore => {
+      @act(heard.at_us, answerer, :ignored)
+      none
+    }
+    :reject => {
+      is_in_time =
+        @act(answered_us, answerer, :rejected) and @act(answer_arrives_us, asker, :heard_rejection)
+      if is_in_time { (:rejected, answer_arrives_us) } else { none }
+    }
+    :accept => {
+      confirm_arrives_us = answer_arrives_us + script.peer(asker).link_delay_us
+      is_in_time = @act(answered_us, answerer, :accepted)
+        and @act(answer_arrives_us, asker, :confirmed)
+        and @act(confirm_arrives_us, answerer, :agreed)
+      if is_in_time { (:swapped, confirm_arrives_us) } else { none }
+    }
+  }
+}
+
+// Returns false, and does nothing, if the deadline comes first.
+fn Link.act(edit self, at_us: Int, peer: Side, action: Action) -> ignorable Bool {
+  proved require action is not :backed_off(_)
+
+  if at_us >= @deadline_us { return false }
+  if action is :accepted | :confirmed { @roles.switch(peer) }
+  @timeline.add(at_us, peer, action, @roles)
+  true
+}
+
+// Either peer, or both, may already have switched.
+fn Link.reset(edit self, by: Side, agreed: Roles) -> (Ending, Int) {
+  @roles = agreed
+  @timeline.add(@deadline_us, by, :timed_out, @roles)
+  (:timed_out, @deadline_us)
+}
