@@ -1,0 +1,50 @@
+// Plays a whole script with one seed.
+import json { Json }
+import random
+import ./contention { Entrant }
+import ./negotiation { Intent, Negotiation }
+import ./roles { Roles }
+import ./script { Script, Side }
+
+// At most 15 digits, which JSON readers and spreadsheets keep exactly.
+pub type Seed = Int where 0 <= it <= 999_999_999_999_999
+
+pub data Trace is Json { seed: Seed, negotiations: List<Negotiation>, final_roles: Roles }
+
+// How far a peer has got through its script.
+type Progress { side: Side, asks_made: Size = 0, answers_given: Size = 0 }
+
+// An ask that fell due while the link was busy is made as soon as it's free.
+fn Progress.intent(self, script: Script, seed: Seed, earlier: Size, free_us: Int) -> Intent {
+  peer = script.peer(@side)
+  asks_at_us = peer.asks_at_us.get(@asks_made).map(at_us => max(at_us, free_us))
+
+  // Each peer has its own stream for each negotiation, so changing one part of a script doesn't
+  // reshuffle the delays in the others.
+  rng = random.stream(seed, 2 * earlier + Int(@side))
+  Intent { entrant: Entrant { asks_at_us, rng }, answer: peer.answer_after(@answers_given) }
+}
+
+fn Progress.move_past(edit self, done: Negotiation) {
+  if done.has(@side, :asked) { @asks_made += 1 }
+  if done.has(@side, :heard_request) { @answers_given += 1 }
+}
+
+// Traces aren't stored, but played again when they're wanted. So a change to what this returns for
+// a script that's already valid would make old runs disagree with their traces.
+pub fn play(script: Script, seed: Seed) -> Trace uses nothing {
+  var negotiations = List<Negotiation>(), agreed = roles.with_host(script.first_host), free_us = 0
+  var a = Progress { side: :a }, b = Progress { side: :b }
+  loop {
+    of_a = a.intent(script, seed, negotiations.size, free_us)
+    of_b = b.intent(script, seed, negotiations.size, free_us)
+    done = negotiation.negotiate(script, of_a, of_b, agreed) else break
+    a.move_past(done)
+    b.move_past(done)
+    agreed = done.roles_after
+    free_us = done.ended_us
+    negotiations.push(done)
+  }
+
+  Trace { seed, negotiations, final_roles: agreed }
+}
