@@ -17,5 +17,17 @@ pub Migrations is db.Schema {
     members_sql.create_table,
     session_sql.create_table,
     idempotency_sql.create_table,
+    db.step(
+      "create_script",
+      """
+        create table script (
+          id bigserial primary key,
+          member_id text not null references st_member on delete cascade,
+          name text not null,
+          script jsonb not null,
+          created_at timestamptz not null default now(),
+          unique (member_id, id))
+        """,
+    ),
   ]
 }

@@ -22,3 +22,10 @@ pub fn told(events: [Event]) -> List<Text> {
     "{event.at_us} {event.peer.name} {what}"
   })
 }
+
+// Both ask at once, and the timeout is tight enough that some seeds stall.
+pub const clash = Script {
+  a: PeerScript { asks_at_us: [0], link_delay_us: 10, timeout_us: 200 },
+  b: PeerScript { asks_at_us: [0], link_delay_us: 20, timeout_us: 200 },
+  backoff: Backoff { first_window_us: 16, max_window_us: 256 },
+}

@@ -7,14 +7,18 @@ import system
 import server/config
 import server/db { Db }
 import server/http
+import server/kept_replies
 import server/members_sql
 import server/session
 import server/session_sql
 import ./accounts
 import ./database
+import ./scripts
 
 fn add_routes(edit router: http.Router<Text>) {
   accounts.add_routes(edit router)
+  scripts.add_routes(edit router)
+  kept_replies.delete_when_expired(edit router)
   router.health("/healthz", () => true)
 }
 

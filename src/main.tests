@@ -1,9 +1,13 @@
 // These tests run the real server beside an empty database, on a simulated network and clock.
 import json
 import keys { FakeKeys }
+import tasks
+import server/access_test { Customer }
 import server/db { Schema }
 import server/scenarios { Reply, TestClient, anonymous, as_user }
 import server/test_db
+import ./helpers { clash }
+import ./script { Script }
 
 with scenarios
 
@@ -52,4 +56,70 @@ test "leaving takes the password" {
     expect leave(ann, "ann").status() == 204
     expect anonymous().post("/login", login_of("ann")).status() == 401
   })
+}
+
+// ## Scripts
+
+fn post_script(client: TestClient, name: Str = "clash", given: Script = clash) -> Reply {
+  client.post("/scripts", json.object().put("name", name).put("script", given).finish())
+}
+
+fn add_script(client: TestClient, name: Str = "clash", given: Script = clash) -> Int {
+  post_script(client, name, given).int_at("id")
+}
+
+test "a script is kept until it's deleted, and the newest is listed first" {
+  with_server(() => {
+    ann = join("ann")
+    (id, _) = (add_script(ann, "first"), add_script(ann, "second"))
+    expect json.decode<Script>(ann.get("/scripts/{id}").json_at("script")) == clash
+    expect ann.get("/scripts").text_at("items.0.name") == "second"
+    expect anonymous().get("/scripts").status() == 401
+
+    expect ann.delete("/scripts/{id}").status() == 204
+    expect ann.get("/scripts/{id}").status() == 404
+    expect ann.get("/scripts").int_at("items.size") == 1
+  })
+}
+
+test "a mistake in a script is refused, and its field is named" {
+  with_server(() => {
+    ann = join("ann")
+    body = json.object().put("name", "x").put("script", clash).finish()
+    zero = ann.post("/scripts", body.replace(`"link_delay_us":20`, `"link_delay_us":0`))
+    expect zero.status() == 400 and zero.text_at("field") == "script.b.link_delay_us"
+    expect ann.post("/scripts", body.replace("asks_at_us", "asks_at_ms")).status() == 400
+    expect ann.get("/scripts").int_at("items.size") == 0
+  })
+}
+
+test "of two scripts that are sent at once, only one takes the last place in the quota" {
+  with_server(() => {
+    ann = join("ann")
+    _ = add_script(ann)
+    with db.Pool = db.new_pool(), db.Db = test_db.of_scene() {
+      _ = db.execute("""
+        insert into script (member_id, name, script)
+        select member_id, name, script from script, generate_series(1, 998)
+        """)
+    }
+
+    expect tasks.map_index(2, _ => post_script(ann).status()).sorted() == [201, 409]
+    expect post_script(join("bo")).status() == 201
+  })
+}
+
+// ## Access
+
+fn set_up_engineer(name: Str) -> Customer {
+  (engineer, spare) = (join(name), log_in(name))
+  for _ in 0..2 { _ = add_script(engineer, name) }
+  _ = engineer.get("/scripts?after={engineer.get("/scripts?limit=1").text_at("next")}")
+  Customer { people: [engineer, spare] }
+}
+
+// This finds each route by itself, and fails if one engineer can see or change another's data.
+test "each route keeps engineers apart" {
+  set_time_limit(5m)
+  access_test.run(with_server, set_up_engineer)
 }

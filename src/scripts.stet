@@ -1,0 +1,66 @@
+// The routes for an engineer's scripts. A script is never edited, so its runs stay true to it.
+import error
+import json { Json }
+import sql { Row }
+import server/auth { Owner }
+import server/db { Page, Tx }
+import server/http { Created, SignedIn }
+import server/owned
+import server/row
+import server/row_ids { Id }
+import server/verbs { Verbs }
+import ./access { Scripts }
+import ./script { Script }
+
+const max_scripts_per_engineer = 1000
+
+pub fn add_routes(edit router: http.Router<Text>) {
+  router.change("POST /scripts", add)
+  router.read("GET /scripts", list)
+  router.query("GET /scripts/:id", show)
+  router.change("DELETE /scripts/:id", delete)
+}
+
+type Name = Text where 1 <= it.char_count() <= 100
+data NewScript is Json { name: Name, script: Script }
+
+pub data SavedScript is Json, Row {
+  id: Id<Scripts>,
+  name: Text,
+  created_at: Moment,
+  script: json.AsText<Script>,
+}
+
+// Someone else's script gets 404, as if it didn't exist.
+pub fn find(edit tx: Tx, owner: Owner, id: Id<Scripts>) -> SavedScript {
+  error.found(tx.find<SavedScript>(access.scripts(owner), id))
+}
+
+fn add(engineer: SignedIn<Text>, edit tx: Tx, new: NewScript) -> Created<SavedScript> {
+  scripts = access.scripts(engineer.owner())
+  if row.required(tx.one<Int>("select count(*) from {scripts}")) >= max_scripts_per_engineer {
+    fail error.conflict(
+      "You can keep {max_scripts_per_engineer} scripts. Delete one first.",
+      code: "too_many_scripts",
+    )
+  }
+
+  Created(row.required(tx.execute_one<SavedScript>("""
+    insert into {scripts} (name, script) values ({new.name}, {json.AsText(new.script)})
+    returning *
+    """)))
+}
+
+data Listed is Json, Row { id: Id<Scripts>, name: Text, created_at: Moment }
+
+fn list(engineer: SignedIn<Text>, paging: owned.Wanted<100>) -> Page<Listed> {
+  db.page<Listed>(access.scripts(engineer.owner()), "id desc", paging.page())
+}
+
+fn show(engineer: SignedIn<Text>, edit tx: Tx, id: Id<Scripts>) -> SavedScript {
+  find(edit tx, engineer.owner(), id)
+}
+
+fn delete(engineer: SignedIn<Text>, edit tx: Tx, id: Id<Scripts>) {
+  tx.must_change("delete from {access.scripts(engineer.owner())} where id = {id}")
+}
