@@ -4,10 +4,11 @@ import keys { FakeKeys }
 import tasks
 import server/access_test { Customer }
 import server/db { Schema }
-import server/scenarios { Reply, TestClient, anonymous, as_user }
+import server/scenarios { Reply, TestClient, anonymous, as_user, kill, start }
 import server/test_db
 import ./helpers { clash }
 import ./script { Script }
+import ./traces
 
 with scenarios
 
@@ -109,17 +110,50 @@ test "of two scripts that are sent at once, only one takes the last place in the
   })
 }
 
+// ## Traces
+
+test "a seed gives the same trace after a restart, and for another engineer's copy of the script" {
+  with_server(() => {
+    (ann, bo) = (join("ann"), join("bo"))
+    (anns, bos) = (add_script(ann), add_script(bo))
+    first = ann.get("/scripts/{anns}/traces/7")
+    expect first.json_at("negotiations") == json.encode(traces.play(clash, 7).negotiations)
+    expect first.int_at("outcome.collisions") == 2 and first.text_at("outcome.final_host") == "b"
+
+    kill()
+    start([])
+    expect ann.get("/scripts/{anns}/traces/7").body == first.body
+    expect bo.get("/scripts/{bos}/traces/7").body == first.body
+    expect ann.get("/scripts/{anns}/traces/8").json_at("negotiations")
+      != first.json_at("negotiations")
+  })
+}
+
+test "there's no trace for a number that isn't a seed, or for someone else's script" {
+  with_server(() => {
+    ann = join("ann")
+    path = "/scripts/{add_script(ann)}/traces"
+    expect ann.get("{path}/999999999999999").status() == 200
+    expect ann.get("{path}/1000000000000000").status() == 404
+    expect ann.get("{path}/-1").status() == 404
+    expect join("bo").get("{path}/0").status() == 404
+  })
+}
+
 // ## Access
 
 fn set_up_engineer(name: Str) -> Customer {
   (engineer, spare) = (join(name), log_in(name))
   for _ in 0..2 { _ = add_script(engineer, name) }
   _ = engineer.get("/scripts?after={engineer.get("/scripts?limit=1").text_at("next")}")
+  _ = leave(join("{name}2"), "{name}2")
   Customer { people: [engineer, spare] }
 }
 
 // This finds each route by itself, and fails if one engineer can see or change another's data.
 test "each route keeps engineers apart" {
   set_time_limit(5m)
-  access_test.run(with_server, set_up_engineer)
+  access_test.run(with_server, set_up_engineer, [
+    :shared_input("GET /scripts/:id/traces/:seed", "seed"),  // A seed is nobody's.
+  ])
 }

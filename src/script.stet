@@ -1,5 +1,6 @@
 // What an engineer submits: how each peer behaves, and how they back off. Times are microseconds.
 import json { Json }
+import sql
 
 const hour_us = 3_600_000_000
 
@@ -13,6 +14,7 @@ pub type Retries = Int where 0 <= it <= max_retries
 
 pub type Side = a | b
 pub Side is Json
+pub Side is sql.Row
 
 pub fn Side.other(self) -> Side {
   if self is :a { :b } else { :a }

@@ -10,7 +10,10 @@ import server/row
 import server/row_ids { Id }
 import server/verbs { Verbs }
 import ./access { Scripts }
+import ./negotiation { Negotiation }
+import ./outcomes { Outcome }
 import ./script { Script }
+import ./traces { Seed }
 
 const max_scripts_per_engineer = 1000
 
@@ -19,6 +22,7 @@ pub fn add_routes(edit router: http.Router<Text>) {
   router.read("GET /scripts", list)
   router.query("GET /scripts/:id", show)
   router.change("DELETE /scripts/:id", delete)
+  router.read("GET /scripts/:id/traces/:seed", show_trace)
 }
 
 type Name = Text where 1 <= it.char_count() <= 100
@@ -63,4 +67,12 @@ fn show(engineer: SignedIn<Text>, edit tx: Tx, id: Id<Scripts>) -> SavedScript {
 
 fn delete(engineer: SignedIn<Text>, edit tx: Tx, id: Id<Scripts>) {
   tx.must_change("delete from {access.scripts(engineer.owner())} where id = {id}")
+}
+
+data TraceView is Json { outcome: Outcome, negotiations: List<Negotiation> }
+
+fn show_trace(engineer: SignedIn<Text>, id: Id<Scripts>, seed: Seed) -> TraceView {
+  saved = error.found(db.find<SavedScript>(access.scripts(engineer.owner()), id))
+  trace = traces.play(saved.script.value, seed)
+  TraceView { outcome: outcomes.of(trace), negotiations: trace.negotiations }
 }

@@ -1,5 +1,4 @@
 // Plays a whole script with one seed.
-import json { Json }
 import random
 import ./contention { Entrant }
 import ./negotiation { Intent, Negotiation }
@@ -9,7 +8,7 @@ import ./script { Script, Side }
 // At most 15 digits, which JSON readers and spreadsheets keep exactly.
 pub type Seed = Int where 0 <= it <= 999_999_999_999_999
 
-pub data Trace is Json { seed: Seed, negotiations: List<Negotiation>, final_roles: Roles }
+pub data Trace { seed: Seed, negotiations: List<Negotiation>, final_roles: Roles }
 
 // How far a peer has got through its script.
 type Progress { side: Side, asks_made: Size = 0, answers_given: Size = 0 }
