@@ -1,6 +1,7 @@
 // The tables, and how accounts are kept.
 import server/db
 import server/idempotency_sql
+import server/jobs_sql
 import server/members_sql
 import server/session_sql
 
@@ -27,6 +28,38 @@ pub Migrations is db.Schema {
           script jsonb not null,
           created_at timestamptz not null default now(),
           unique (member_id, id))
+        """,
+    ),
+    jobs_sql.create_calls_table,
+    db.step(
+      "create_run",
+      """
+        create table run (
+          id bigserial primary key,
+          member_id text not null references st_member on delete cascade,
+          script_id bigint not null,
+          created_at timestamptz not null default now(),
+          first_seed bigint not null,
+          seed_count integer not null,
+          seeds_done integer not null default 0 check (seeds_done between 0 and seed_count),
+          stalled_seeds integer not null default 0,
+          swaps bigint not null default 0,
+          rejections bigint not null default 0,
+          stalls bigint not null default 0,
+          collisions bigint not null default 0,
+          longest_us bigint not null default 0,
+          foreign key (member_id, script_id) references script (member_id, id) on delete cascade);
+        create index run_by_member on run (member_id, id);
+        create table outcome (
+          run_id bigint not null references run on delete cascade,
+          seed bigint not null,
+          final_host text not null,
+          swaps integer not null,
+          rejections integer not null,
+          stalls integer not null,
+          collisions integer not null,
+          longest_us bigint not null,
+          primary key (run_id, seed))
         """,
     ),
   ]

@@ -12,12 +12,16 @@ import server/members_sql
 import server/session
 import server/session_sql
 import ./accounts
+import ./batches
 import ./database
+import ./runs
 import ./scripts
 
 fn add_routes(edit router: http.Router<Text>) {
   accounts.add_routes(edit router)
   scripts.add_routes(edit router)
+  runs.add_routes(edit router)
+  router.background(batches.work)
   kept_replies.delete_when_expired(edit router)
   router.health("/healthz", () => true)
 }

@@ -4,9 +4,10 @@ import keys { FakeKeys }
 import tasks
 import server/access_test { Customer }
 import server/db { Schema }
-import server/scenarios { Reply, TestClient, anonymous, as_user, kill, start }
+import server/scenarios { Reply, TestClient, anonymous, as_user, becomes_true, kill, start, wait }
 import server/test_db
 import ./helpers { clash }
+import ./negotiation { Negotiation }
 import ./script { Script }
 import ./traces
 
@@ -17,8 +18,10 @@ with Keys, KeyChecks = FakeKeys.with_keys([("DATABASE_URL", "".bytes)])
 
 fn with_server(scene: fn()) { test_db.run(main, database.Migrations.steps, scene) }
 
+fn password_of(name: Str) -> Text { "{name} has a long password" }
+
 fn login_of(name: Str) -> Text {
-  json.object().put("name", name).put("password", "{name} has a long password").finish()
+  json.object().put("name", name).put("password", password_of(name)).finish()
 }
 
 fn join(name: Str) -> TestClient {
@@ -29,7 +32,9 @@ fn log_in(name: Str) -> TestClient {
   as_user(name).with_login(anonymous().post("/login", login_of(name)))
 }
 
-fn leave(client: TestClient, name: Str) -> Reply { client.call("DELETE", "/me", login_of(name)) }
+fn leave(client: TestClient, name: Str) -> Reply {
+  client.call("DELETE", "/me", json.object().put("password", password_of(name)).finish())
+}
 
 // ## Accounts
 
@@ -140,11 +145,83 @@ test "there's no trace for a number that isn't a seed, or for someone else's scr
   })
 }
 
+// ## Runs
+
+fn post_run(client: TestClient, script_id: Int, seed_count: Int, first_seed: Int = 0) -> Reply {
+  body = json.object().put("first_seed", first_seed).put("seed_count", seed_count).finish()
+  client.post("/scripts/{script_id}/runs", body)
+}
+
+fn when_done(client: TestClient, run_id: Int) -> Reply {
+  expect becomes_true(5m, () => client.get("/runs/{run_id}").text_at("status") == "done")
+  client.get("/runs/{run_id}")
+}
+
+// Adds up the traces of `clash` without the server's help.
+fn expect_totals(run: Reply, first_seed: Int, seed_count: Int) {
+  var all = List<Negotiation>()
+  for seed in first_seed..first_seed + seed_count {
+    all.append(traces.play(clash, seed).negotiations)
+  }
+
+  stalls = all.count(done => done.ending is :timed_out)
+  expect 0 < stalls < seed_count
+  expect run.int_at("seeds_done") == seed_count and run.int_at("stalled_seeds") == stalls
+  expect run.int_at("stalls") == stalls and run.int_at("swaps") == seed_count - stalls
+  expect run.int_at("collisions") == all.sum(done => done.collisions())
+  expect run.int_at("longest_us") == 200
+}
+
+test "a run plays each of its seeds in the background" {
+  seed_count = each(batches.batch_size, 2 * batches.batch_size + 1)
+  with_server(() => {
+    ann = join("ann")
+    started = post_run(ann, add_script(ann), seed_count, first_seed: 40)
+    expect started.status() == 202 and started.text_at("status") == "running"
+    expect_totals(when_done(ann, started.int_at("id")), 40, seed_count)
+  })
+}
+
+test "a run's seeds have to be seeds" {
+  with_server(() => {
+    ann = join("ann")
+    id = add_script(ann)
+    expect post_run(ann, id, 0).status() == 400 and post_run(ann, id, 100_001).status() == 400
+    expect post_run(ann, id, 1, first_seed: -1).status() == 400
+    expect post_run(ann, id, 2, first_seed: 999_999_999_999_999).status() == 400
+    last = post_run(ann, id, 1, first_seed: 999_999_999_999_999)
+    expect when_done(ann, last.int_at("id")).int_at("seeds_done") == 1
+  })
+}
+
+test "whatever fails, a retried request makes one run, which counts each seed once" {
+  set_time_limit(5m)
+  with_server(() => {
+    ann = join("ann")
+    (script_id, seed_count) = (add_script(ann), batches.batch_size + 1)
+    retrying = ann.with_header("idempotency-key", "k")
+    simulate(() => {
+      _ = post_run(retrying, script_id, seed_count)
+      wait(1s)
+    })
+
+    expect_totals(
+      when_done(ann, post_run(retrying, script_id, seed_count).int_at("id")),
+      0,
+      seed_count,
+    )
+    expect test_db.rows("select count(*) from outcome") == [[some("{seed_count}")]]
+  })
+}
+
 // ## Access
 
 fn set_up_engineer(name: Str) -> Customer {
   (engineer, spare) = (join(name), log_in(name))
-  for _ in 0..2 { _ = add_script(engineer, name) }
+  for _ in 0..2 {
+    _ = when_done(engineer, post_run(engineer, add_script(engineer, name), 3).int_at("id"))
+  }
+
   _ = engineer.get("/scripts?after={engineer.get("/scripts?limit=1").text_at("next")}")
   _ = leave(join("{name}2"), "{name}2")
   Customer { people: [engineer, spare] }

@@ -15,6 +15,16 @@ pub data Tally is Json, Row {
   longest_us: Int = 0,
 }
 
+pub fn Tally.plus(self, other: Tally) -> Tally {
+  Tally {
+    swaps: @swaps + other.swaps,
+    rejections: @rejections + other.rejections,
+    stalls: @stalls + other.stalls,
+    collisions: @collisions + other.collisions,
+    longest_us: max(@longest_us, other.longest_us),
+  }
+}
+
 pub data Outcome is Json, Row { seed: Int, final_host: Side, tally: Flat<Tally> }
 
 pub fn of(trace: Trace) -> Outcome {

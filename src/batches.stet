@@ -1,0 +1,68 @@
+// Plays runs in the background, a batch of seeds at a time. One transaction saves a batch's
+// outcomes, adds them to the run's totals and queues the next batch. So a run has one job at most,
+// and a crash can't lose a seed or count it twice.
+import error
+import json { Json }
+import tasks
+import server/auth { Owner }
+import server/db { Tx }
+import server/jobs
+import server/jobs_sql
+import server/row_ids { Id }
+import ./access { Runs }
+import ./outcomes { Outcome }
+import ./run { Run }
+import ./script { Script }
+import ./scripts
+import ./traces
+
+pub const batch_size = 500
+
+data NextBatch { run_id: Id<Runs> }
+NextBatch is Json { is_saved = true }
+
+data Batches {}
+
+Batches is jobs_sql.Queue<Owner> {
+  name = "batches"
+  Value = NextBatch
+}
+
+pub fn queue_next(edit tx: Tx, owner: Owner, run_id: Id<Runs>) {
+  Batches {}.add(edit tx, owner, NextBatch { run_id })
+}
+
+pub fn work() {
+  // A batch only fails if the server or the database does, so it's always worth another try. The
+  // work is all computing, so more at once would only slow down requests.
+  options = jobs.Options { give_up: :not_ever, max_concurrent: 2 }
+  Batches {}.run(:exact, play, save, options)
+}
+
+// Returns the run and its script, or none if they've been deleted.
+fn look_up(owner: Owner, run_id: Id<Runs>) -> (Run, Script)? {
+  db.snapshot(tx => {
+    found = tx.find<Run>(access.runs(owner), run_id) else return none
+    (found, scripts.find(edit tx, owner, found.script_id).script.value)
+  })
+}
+
+fn play(owner: Owner, job: jobs.Job<NextBatch>) -> List<Outcome> {
+  var played = List<Outcome>()
+  (found, given) = look_up(owner, job.value.run_id) else return played
+  for done in found.seeds_done..min(found.seeds_done + batch_size, found.seed_count) {
+    if not tasks.yield_now() { fail error.unavailable("the batch was interrupted") }
+    played.push(outcomes.of(traces.play(given, found.first_seed + done)))
+  }
+
+  played
+}
+
+fn save(owner: Owner, edit tx: Tx, batch: NextBatch, played: List<Outcome>) {
+  before = tx.find<Run>(access.runs(owner), batch.run_id) else return
+  var after = copy before
+  for outcome in played { after.add(outcome) }
+  _ = tx.insert_all(access.outcomes(owner, batch.run_id), played)
+  tx.save(access.runs(owner), before, after)
+  if after.status() is :running { queue_next(edit tx, owner, batch.run_id) }
+}
