@@ -214,6 +214,72 @@ test "whatever fails, a retried request makes one run, which counts each seed on
   })
 }
 
+test "runs are listed newest first, and by script" {
+  with_server(() => {
+    ann = join("ann")
+    (one, other) = (add_script(ann), add_script(ann))
+    for (script_id, seed_count) in [(one, 1), (other, 2), (one, 3)] {
+      _ = post_run(ann, script_id, seed_count)
+    }
+
+    expect ann.get("/runs").int_at("items.size") == 3
+    of_one = ann.get("/runs?script_id={one}")
+    expect of_one.int_at("items.size") == 2 and of_one.int_at("items.0.seed_count") == 3
+  })
+}
+
+test "deleting a run, its script or its account stops the run, and leaves nothing of it" {
+  (deleted, delay) = (each("run", "script", "account"), each(0s, 5ms, 2s))
+  with_server(() => {
+    ann = join("ann")
+    script_id = add_script(ann)
+    run_id = post_run(ann, script_id, 3 * batches.batch_size).int_at("id")
+    wait(delay)
+    reply = match deleted {
+      "run" => ann.delete("/runs/{run_id}")
+      "script" => ann.delete("/scripts/{script_id}")
+      else => leave(ann, "ann")
+    }
+
+    expect reply.status() == 204
+    wait(10s)
+    expect test_db.rows(
+      "select 1 from run union all select 1 from outcome union all select 1 from st_jobs"
+    ).is_empty()
+  })
+}
+
+test "of two runs that are started at once, only one takes the last of either quota" {
+  (copies, seeds_each) = each((998, 1), (1, 1_999_998))
+  with_server(() => {
+    ann = join("ann")
+    id = add_script(ann)
+    first = when_done(ann, post_run(ann, id, 1).int_at("id")).int_at("id")
+    with db.Pool = db.new_pool(), db.Db = test_db.of_scene() {
+      _ = db.execute("""
+        insert into run (member_id, script_id, first_seed, seed_count)
+        select member_id, script_id, 0, {seeds_each} from run, generate_series(1, {copies})
+        """)
+    }
+
+    expect tasks.map_index(2, _ => post_run(ann, id, 1).status()).sorted() == [202, 409]
+    expect ann.delete("/runs/{first}").status() == 204
+    expect post_run(ann, id, 1).status() == 202
+  })
+}
+
+test "runs that are played at the same time each get their own totals" {
+  with_server(() => {
+    engineers = [join("ann"), join("bo")]
+    script_ids = engineers.map(engineer => add_script(engineer))
+    run_ids = tasks.map_index(
+      4,
+      i => post_run(engineers[i % 2], script_ids[i % 2], 600, first_seed: 100 * i).int_at("id"),
+    )
+    for i, id in run_ids { expect_totals(when_done(engineers[i % 2], id), 100 * i, 600) }
+  })
+}
+
 // ## Access
 
 fn set_up_engineer(name: Str) -> Customer {
@@ -222,7 +288,10 @@ fn set_up_engineer(name: Str) -> Customer {
     _ = when_done(engineer, post_run(engineer, add_script(engineer, name), 3).int_at("id"))
   }
 
-  _ = engineer.get("/scripts?after={engineer.get("/scripts?limit=1").text_at("next")}")
+  for list in ["/scripts", "/runs"] {
+    _ = engineer.get("{list}?after={engineer.get("{list}?limit=1").text_at("next")}")
+  }
+
   _ = leave(join("{name}2"), "{name}2")
   Customer { people: [engineer, spare] }
 }

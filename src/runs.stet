@@ -2,9 +2,11 @@
 import error
 import format { Flat }
 import json { Json }
+import sql { Row }
 import server/auth { Owner }
-import server/db { Tx }
+import server/db { Page, Tx }
 import server/http { Accepted, SignedIn }
+import server/owned
 import server/row
 import server/row_ids { Id }
 import server/verbs { Verbs }
@@ -15,10 +17,14 @@ import ./scripts
 import ./traces { Seed }
 
 const max_seeds_per_run = 100_000
+const max_runs_per_engineer = 1000
+const max_seeds_per_engineer = 2_000_000
 
 pub fn add_routes(edit router: http.Router<Text>) {
   router.change("POST /scripts/:id/runs", start)
+  router.read("GET /runs", list)
   router.query("GET /runs/:id", show)
+  router.change("DELETE /runs/:id", delete)
 }
 
 data RunView is Json { run: Flat<Run>, status: Status }
@@ -39,6 +45,7 @@ fn start(engineer: SignedIn<Text>, edit tx: Tx, id: Id<Scripts>, new: NewRun) ->
   _ = error.check_field("seed_count", last_seed, "goes past the largest seed")
   owner = engineer.owner()
   saved = scripts.find(edit tx, owner, id)
+  check_quota(edit tx, owner, new.seed_count)
   started = row.required(tx.execute_one<Run>("""
     insert into {access.runs(owner)} (script_id, first_seed, seed_count)
     values ({saved.id}, {new.first_seed}, {new.seed_count}) returning *
@@ -48,6 +55,37 @@ fn start(engineer: SignedIn<Text>, edit tx: Tx, id: Id<Scripts>, new: NewRun) ->
   Accepted(view_of(started))
 }
 
+data Usage is Row { runs: Int, seeds: Int }
+
+fn check_quota(edit tx: Tx, owner: Owner, new_seeds: SeedCount) {
+  used = row.required(
+    tx.one<Usage>(
+      "select count(*) as runs, coalesce(sum(seed_count), 0) as seeds from {access.runs(owner)}"
+    )
+  )
+
+  if used.runs >= max_runs_per_engineer or used.seeds > max_seeds_per_engineer - new_seeds {
+    fail error.conflict(
+      "You can keep {max_runs_per_engineer} runs, of {max_seeds_per_engineer} seeds in all. Delete one first.",
+      code: "too_many_runs",
+    )
+  }
+}
+
+data Filter is http.Query { script_id: Int? = none }
+
+fn list(engineer: SignedIn<Text>, filter: Filter, paging: owned.Wanted<100>) -> Page<RunView> {
+  var rows = access.runs(engineer.owner())
+  if filter.script_id is some(id) { rows = rows.where("script_id = {id}") }
+  page = db.page<Run>(rows, "id desc", paging.page())
+  Page { items: page.items.map(view_of), next: page.next }
+}
+
 fn show(engineer: SignedIn<Text>, edit tx: Tx, id: Id<Runs>) -> RunView {
   view_of(find(edit tx, engineer.owner(), id))
+}
+
+// This also stops a run that isn't done, since its job then finds nothing to play.
+fn delete(engineer: SignedIn<Text>, edit tx: Tx, id: Id<Runs>) {
+  tx.must_change("delete from {access.runs(engineer.owner())} where id = {id}")
 }
