@@ -8,6 +8,7 @@ import server/scenarios { Reply, TestClient, anonymous, as_user, becomes_true, k
 import server/test_db
 import ./helpers { clash }
 import ./negotiation { Negotiation }
+import ./outcomes { Outcome }
 import ./script { Script }
 import ./traces
 
@@ -280,12 +281,64 @@ test "runs that are played at the same time each get their own totals" {
   })
 }
 
+// ## Outcomes
+
+// Follows `next` to the last page.
+fn all_outcomes(client: TestClient, run_id: Int, search: Str = "") -> List<Outcome> {
+  var all = List<Outcome>(), after = ""
+  loop {
+    reply = client.get("/runs/{run_id}/outcomes?limit=7&after={after}&{search}")
+    all.append(json.decode<List<Outcome>>(reply.json_at("items")))
+    after = json.parse(reply.body).at("next").opt_text() else return all
+  }
+}
+
+test "each listed outcome is the one in its seed's trace" {
+  with_server(() => {
+    ann = join("ann")
+    script_id = add_script(ann)
+    _ = when_done(ann, post_run(ann, script_id, 5).int_at("id"))
+    run_id = when_done(ann, post_run(ann, script_id, 30, first_seed: 3).int_at("id")).int_at("id")
+    listed = all_outcomes(ann, run_id)
+    expect listed.map(outcome => outcome.seed) == List.filled_by(30, i => 3 + i)
+    for outcome in listed {
+      expect ann.get("/scripts/{script_id}/traces/{outcome.seed}").json_at("outcome")
+        == json.encode(outcome)
+    }
+  })
+}
+
+test "a search finds the seeds that stalled or ran long" {
+  with_server(() => {
+    ann = join("ann")
+    id = when_done(ann, post_run(ann, add_script(ann), 60).int_at("id")).int_at("id")
+    all = all_outcomes(ann, id)
+    stalled = all.filter(outcome => outcome.tally.value.stalls > 0)
+    expect not stalled.is_empty() and all_outcomes(ann, id, "stalled=true") == stalled
+
+    // Seed 7 takes exactly 89 us.
+    slow =
+      all.filter(outcome => outcome.tally.value.stalls == 0 and outcome.tally.value.longest_us > 89)
+    expect not slow.is_empty() and all_outcomes(ann, id, "stalled=false&longer_than_us=89") == slow
+    expect all_outcomes(ann, id, "order=longest")
+      == all.sorted_by(outcome => (-outcome.tally.value.longest_us, -outcome.seed))
+    expect ann.get("/runs/{id}/outcomes?stalled=maybe").status() == 400
+    expect join("bo").get("/runs/{id}/outcomes").status() == 404
+  })
+}
+
 // ## Access
 
 fn set_up_engineer(name: Str) -> Customer {
   (engineer, spare) = (join(name), log_in(name))
+
+  // An outcome has no text, so only its seed can show whose it is.
+  first_seed = 123_456_789 * Int(name.bytes[0])
   for _ in 0..2 {
-    _ = when_done(engineer, post_run(engineer, add_script(engineer, name), 3).int_at("id"))
+    _ = when_done(
+      engineer,
+      post_run(engineer, add_script(engineer, name), 3, first_seed).int_at("id"),
+    )
   }
 
   for list in ["/scripts", "/runs"] {

@@ -69,10 +69,14 @@ fn delete(engineer: SignedIn<Text>, edit tx: Tx, id: Id<Scripts>) {
   tx.must_change("delete from {access.scripts(engineer.owner())} where id = {id}")
 }
 
-data TraceView is Json { outcome: Outcome, negotiations: List<Negotiation> }
+data TraceView is Json { script_name: Text, outcome: Outcome, negotiations: List<Negotiation> }
 
 fn show_trace(engineer: SignedIn<Text>, id: Id<Scripts>, seed: Seed) -> TraceView {
   saved = error.found(db.find<SavedScript>(access.scripts(engineer.owner()), id))
   trace = traces.play(saved.script.value, seed)
-  TraceView { outcome: outcomes.of(trace), negotiations: trace.negotiations }
+  TraceView {
+    script_name: saved.name,
+    outcome: outcomes.of(trace),
+    negotiations: trace.negotiations,
+  }
 }

@@ -1,0 +1,44 @@
+// The routes for studying a run's outcomes.
+import sql
+import server/auth { Owner }
+import server/db { Page, Tx }
+import server/http { SignedIn }
+import server/owned
+import server/row_ids { Id }
+import server/verbs { Verbs }
+import ./access { Outcomes, Runs }
+import ./outcomes { Outcome }
+import ./runs
+
+pub fn add_routes(edit router: http.Router<Text>) { router.query("GET /runs/:id/outcomes", list) }
+
+type Order = seed | longest
+
+data Search is http.Query {
+  stalled: Bool? = none,
+  longer_than_us: Int? = none,
+  order: Order = :seed,
+}
+
+fn matching(owner: Owner, id: Id<Runs>, search: Search) -> sql.Rows<Outcomes> {
+  var rows = access.outcomes(owner, id).read_only()
+  if search.stalled is some(is_stalled) { rows = rows.where("(stalls > 0) = {is_stalled}") }
+  if search.longer_than_us is some(limit_us) { rows = rows.where("longest_us > {limit_us}") }
+  rows
+}
+
+fn list(
+  engineer: SignedIn<Text>,
+  edit tx: Tx,
+  id: Id<Runs>,
+  search: Search,
+  paging: owned.Wanted<1000>,
+) -> Page<Outcome> {
+  found = runs.find(edit tx, engineer.owner(), id)
+  order: sql.Order<Outcome> = match search.order {
+    :seed => "seed"
+    :longest => "longest_us desc, seed desc"
+  }
+
+  tx.page<Outcome>(matching(engineer.owner(), found.id, search), order, paging.page())
+}
