@@ -14,6 +14,7 @@ import server/session_sql
 import ./accounts
 import ./batches
 import ./database
+import ./exports
 import ./results
 import ./runs
 import ./scripts
@@ -23,6 +24,7 @@ fn add_routes(edit router: http.Router<Text>) {
   scripts.add_routes(edit router)
   runs.add_routes(edit router)
   results.add_routes(edit router)
+  exports.add_routes(edit router)
   router.background(batches.work)
   kept_replies.delete_when_expired(edit router)
   router.health("/healthz", () => true)

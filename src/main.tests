@@ -1,4 +1,5 @@
 // These tests run the real server beside an empty database, on a simulated network and clock.
+import csv
 import json
 import keys { FakeKeys }
 import tasks
@@ -9,7 +10,7 @@ import server/test_db
 import ./helpers { clash }
 import ./negotiation { Negotiation }
 import ./outcomes { Outcome }
-import ./script { Script }
+import ./script { Backoff, Script }
 import ./traces
 
 with scenarios
@@ -324,6 +325,60 @@ test "a search finds the seeds that stalled or ran long" {
       == all.sorted_by(outcome => (-outcome.tally.value.longest_us, -outcome.seed))
     expect ann.get("/runs/{id}/outcomes?stalled=maybe").status() == 400
     expect join("bo").get("/runs/{id}/outcomes").status() == 404
+  })
+}
+
+// ## Exports
+
+fn lines_of(reply: Reply) -> List<Text> {
+  expect reply.header("content-type") == "text/csv; charset=utf-8"
+  csv.rows(reply.body.trim_prefix("\u{feff}"), ',').map(cells => cells.join("|"))
+}
+
+// Every column has a different number, so that none can stand in for another.
+fn eventful() -> Script {
+  var busy = clash
+  busy.backoff = Backoff { first_window_us: 1, max_window_us: 1, max_retries: 4 }
+  busy.a.asks_at_us = [0, 1000, 1000, 1000, 1000, 1000, 1000, 1000]
+  busy.b.answers = [:accept, :reject, :reject, :ignore, :reject, :ignore, :reject]
+  busy
+}
+
+test "a run's outcomes are exported once it's done" {
+  with_server(() => {
+    ann = join("ann")
+    id = post_run(ann, add_script(ann, "busy", eventful()), 2, first_seed: 999_999_999_999_998)
+      .int_at("id")
+    _ = when_done(ann, id)
+    expect lines_of(ann.get("/runs/{id}/outcomes.csv")) == [
+      "seed|final_host|swaps|rejections|stalls|collisions|longest_us",
+      "999999999999998|b|1|4|3|5|200",
+      "999999999999999|b|1|4|3|5|200",
+    ]
+
+    expect lines_of(ann.get("/runs/{id}/outcomes.csv?stalled=false")).size == 1
+    expect join("bo").get("/runs/{id}/outcomes.csv").status() == 404
+
+    unfinished = post_run(ann, add_script(ann), 100_000).int_at("id")
+    expect ann.get("/runs/{unfinished}/outcomes.csv").text_at("error") == "still_running"
+    expect ann.delete("/runs/{unfinished}").status() == 204
+  })
+}
+
+test "the runs are exported with their totals, and a script's name can't run as a formula" {
+  with_server(() => {
+    ann = join("ann")
+    _ = add_script(ann)
+    _ = when_done(
+      ann,
+      post_run(ann, add_script(ann, `=SUM(1,"2")`, eventful()), 10, first_seed: 7).int_at("id"),
+    )
+    expect lines_of(ann.get("/runs.csv")) == [
+      "script_name|status|script_id|run_id|first_seed|seed_count|seeds_done|stalled_seeds|swaps|rejections|stalls|collisions|longest_us",
+      `'=SUM(1,"2")|done|2|1|7|10|10|10|10|40|30|50|200`,
+    ]
+
+    expect lines_of(join("bo").get("/runs.csv")).size == 1
   })
 }
 

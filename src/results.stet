@@ -12,30 +12,28 @@ import ./runs
 
 pub fn add_routes(edit router: http.Router<Text>) { router.query("GET /runs/:id/outcomes", list) }
 
-type Order = seed | longest
+pub data Search is http.Query { stalled: Bool? = none, longer_than_us: Int? = none }
 
-data Search is http.Query {
-  stalled: Bool? = none,
-  longer_than_us: Int? = none,
-  order: Order = :seed,
-}
-
-fn matching(owner: Owner, id: Id<Runs>, search: Search) -> sql.Rows<Outcomes> {
+pub fn matching(owner: Owner, id: Id<Runs>, search: Search) -> sql.Rows<Outcomes> {
   var rows = access.outcomes(owner, id).read_only()
   if search.stalled is some(is_stalled) { rows = rows.where("(stalls > 0) = {is_stalled}") }
   if search.longer_than_us is some(limit_us) { rows = rows.where("longest_us > {limit_us}") }
   rows
 }
 
+type Order = seed | longest
+data Sorting is http.Query { order: Order = :seed }
+
 fn list(
   engineer: SignedIn<Text>,
   edit tx: Tx,
   id: Id<Runs>,
   search: Search,
+  sorting: Sorting,
   paging: owned.Wanted<1000>,
 ) -> Page<Outcome> {
   found = runs.find(edit tx, engineer.owner(), id)
-  order: sql.Order<Outcome> = match search.order {
+  order: sql.Order<Outcome> = match sorting.order {
     :seed => "seed"
     :longest => "longest_us desc, seed desc"
   }

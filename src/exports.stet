@@ -1,0 +1,102 @@
+// The routes that export runs as CSV, for design reviews.
+import csv
+import error
+import sql { Row }
+import server/db { Tx }
+import server/http { Response, SignedIn }
+import server/row_ids { Id }
+import server/sheets
+import server/verbs { Verbs }
+import ./access { Runs }
+import ./outcomes { Outcome, Tally }
+import ./results { Search }
+import ./run { Run }
+import ./runs
+
+pub fn add_routes(edit router: http.Router<Text>) {
+  router.query("GET /runs.csv", export_runs)
+
+  // The largest run has 100,000 rows.
+  router.with(http.Options { cpu: 2s, priority: :low }, group => {
+    group.query("GET /runs/:id/outcomes.csv", export_outcomes)
+  })
+}
+
+const tally_columns: List<Text> = ["swaps", "rejections", "stalls", "collisions", "longest_us"]
+
+fn write_numbers(edit sheet: csv.Writer, numbers: [Int]) {
+  for number in numbers { sheet.write_cell("{number}") }
+}
+
+fn end_with_tally(edit sheet: csv.Writer, tally: Tally) {
+  write_numbers(edit sheet, [
+    tally.swaps,
+    tally.rejections,
+    tally.stalls,
+    tally.collisions,
+    tally.longest_us,
+  ])
+  sheet.end_row()
+}
+
+data NamedRun is Row { script_name: Text, run: Run }
+
+// One row for each of the engineer's runs.
+fn export_runs(engineer: SignedIn<Text>, edit tx: Tx) -> Response {
+  owner = engineer.owner()
+  found = tx.all<NamedRun>("""
+    select script.name as script_name, run.*
+    from {access.runs(owner)} join {access.scripts(owner)} on script.id = run.script_id
+    order by run.id
+    """)
+
+  var sheet = csv.Writer.for_people(',', [:words])
+  columns: List<Text> = [
+    "script_name", "status", "script_id", "run_id", "first_seed", "seed_count", "seeds_done",
+    "stalled_seeds",
+  ]
+  sheet.write_row(columns + tally_columns)
+  for named in found {
+    each = named.run
+    sheet.write_cell(named.script_name)
+    sheet.write_cell(each.status().name)
+    write_numbers(edit sheet, [
+      each.script_id.value,
+      each.id.value,
+      each.first_seed,
+      each.seed_count,
+      each.seeds_done,
+      each.stalled_seeds,
+    ])
+    end_with_tally(edit sheet, each.totals.value)
+  }
+
+  sheets.download("runs.csv", sheet)
+}
+
+// One row for each seed that matches the search.
+fn export_outcomes(
+  engineer: SignedIn<Text>,
+  edit tx: Tx,
+  id: Id<Runs>,
+  search: Search,
+) -> Response {
+  found = runs.find(edit tx, engineer.owner(), id)
+
+  // Nothing in the file would show a reviewer that seeds were missing.
+  if found.status() is :running {
+    fail error.conflict("The run isn't done yet.", code: "still_running")
+  }
+
+  rows = results.matching(engineer.owner(), found.id, search)
+  var sheet = csv.Writer.for_people(',')
+  columns: List<Text> = ["seed", "final_host"]
+  sheet.write_row(columns + tally_columns)
+  for outcome in tx.all<Outcome>("select * from {rows} order by seed") {
+    sheet.write_cell("{outcome.seed}")
+    sheet.write_cell(outcome.final_host.name)
+    end_with_tally(edit sheet, outcome.tally.value)
+  }
+
+  sheets.download("run-{found.id.value}-outcomes.csv", sheet)
+}
