@@ -2,7 +2,7 @@
 import random { Rng }
 import ./roles { Roles }
 import ./script { Script, Side }
-import ./timeline { Timeline }
+import ./timeline { Timeline, is_open }
 
 // What a peer brings to a negotiation: when it first wants to ask, and its source of delays.
 pub data Entrant { asks_at_us: Int?, rng: Rng }
@@ -55,6 +55,9 @@ pub fn contend(
   deadline_us: Int,
   edit timeline: Timeline,
 ) -> Heard? {
+  claim timeline.backoff == old timeline.backoff
+  claim if is_open(old timeline.events) { is_open(timeline.events) }
+
   var a = Peer(:a, entrant_a), b = Peer(:b, entrant_b)
   loop {
     (side, turn) = try first_of(a.next_turn(), b.next_turn())

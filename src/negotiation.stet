@@ -1,9 +1,9 @@
 // One negotiation, from its first request until it's agreed, rejected or timed out.
 import json { Json }
 import ./contention { Entrant, Heard }
-import ./roles { Roles }
+import ./roles { Roles, are_opposite }
 import ./script { Answer, Script, Side }
-import ./timeline { Action, Event, Timeline }
+import ./timeline { Action, Event, Timeline, is_open, keeps_to_windows }
 
 pub type Ending = swapped | rejected | timed_out
 
@@ -31,11 +31,49 @@ fn collisions_seen(events: [Event], side: Side) -> Int {
   events.count(event => event.peer == side and event.action.value is :backed_off(_) | :gave_up)
 }
 
+// The last event, and no other, closes the negotiation. It shows the same ending, time and roles.
+pub spec fn ends_as_shown(done: Negotiation) -> Bool {
+  last = done.events.last() else return false
+  closing: Action = match done.ending {
+    :swapped => :agreed
+    :rejected => :heard_rejection
+    :timed_out => :timed_out
+  }
+
+  last.action.value == closing
+    and last.at_us == done.ended_us
+    and last.roles == done.roles_after
+    and is_open(done.events[..done.events.size - 1])
+}
+
+// Only a swap changes the agreed roles. So a timeout puts them back.
+pub spec fn changes_only_by_swap(done: Negotiation) -> Bool {
+  before = done.roles_before
+  done.roles_after
+    == if done.ending is :swapped { Roles { a: before.b, b: before.a } } else { before }
+}
+
+// Nobody is left hanging, and nothing times out early.
+pub spec fn keeps_to_timeouts(done: Negotiation, script: Script) -> Bool {
+  took_us = done.ended_us - done.started_us
+  took_us <= max(script.a.timeout_us, script.b.timeout_us)
+    and (done.ending is not :timed_out or took_us >= min(script.a.timeout_us, script.b.timeout_us))
+}
+
 // What a peer would do in the next negotiation.
 pub data Intent { entrant: Entrant, answer: Answer }
 
 // Returns none if neither peer wants to ask.
 pub fn negotiate(script: Script, a: Intent, b: Intent, agreed: Roles) -> Negotiation? {
+  proved require are_opposite(agreed)
+  claim if result is some(done) {
+    done.roles_before == agreed and changes_only_by_swap(done) and ends_as_shown(done)
+  }
+
+  claim if result is some(done) {
+    keeps_to_windows(done.events, script.backoff) and keeps_to_timeouts(done, script)
+  }
+
   started_us = try earliest(a.entrant.asks_at_us, b.entrant.asks_at_us)
   timer = try first_timer(script, a.entrant.asks_at_us, b.entrant.asks_at_us)
   var link = Link { roles: agreed, deadline_us: timer.ends_us, timeline: Timeline(script.backoff) }

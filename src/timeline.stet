@@ -24,6 +24,12 @@ pub Action is Json { tag = :member("action") }
 // `roles` are as the action left them.
 pub data Event is Json { at_us: Int, peer: Side, action: Flat<Action>, roles: Roles }
 
+pub spec fn is_closing(action: Action) -> Bool { action is :agreed | :heard_rejection | :timed_out }
+
+pub spec fn is_open(events: [Event]) -> Bool {
+  every event in events { not is_closing(event.action.value) }
+}
+
 pub spec fn backoffs_in(events: [Event], side: Side) -> Int {
   events.count(event => event.peer == side and event.action.value is :backed_off(_))
 }

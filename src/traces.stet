@@ -1,9 +1,10 @@
 // Plays a whole script with one seed.
 import random
 import ./contention { Entrant }
-import ./negotiation { Intent, Negotiation }
-import ./roles { Roles }
+import ./negotiation { Intent, Negotiation, changes_only_by_swap, ends_as_shown, keeps_to_timeouts }
+import ./roles { Roles, are_opposite }
 import ./script { Script, Side }
+import ./timeline { keeps_to_windows }
 
 // At most 15 digits, which JSON readers and spreadsheets keep exactly.
 pub type Seed = Int where 0 <= it <= 999_999_999_999_999
@@ -29,9 +30,35 @@ fn Progress.move_past(edit self, done: Negotiation) {
   if done.has(@side, :heard_request) { @answers_given += 1 }
 }
 
+spec fn last_agreed(script: Script, earlier: [Negotiation]) -> Roles {
+  if earlier.last() is some(done) { return done.roles_after }
+  if script.first_host is :a {
+    Roles { a: :host, b: :device }
+  } else {
+    Roles { a: :device, b: :host }
+  }
+}
+
 // Traces aren't stored, but played again when they're wanted. So a change to what this returns for
 // a script that's already valid would make old runs disagree with their traces.
 pub fn play(script: Script, seed: Seed) -> Trace uses nothing {
+  claim every done in result.negotiations { keeps_to_windows(done.events, script.backoff) }
+
+  // Each negotiation starts from the roles that were last agreed, and a timeout restores them.
+  claim every i, done in result.negotiations {
+    done.roles_before == last_agreed(script, result.negotiations[..i])
+      and changes_only_by_swap(done)
+  }
+
+  claim result.final_roles == last_agreed(script, result.negotiations)
+  claim every done in result.negotiations {
+    ends_as_shown(done) and keeps_to_timeouts(done, script)
+  }
+
+  // However a negotiation ends, it leaves one host and one device.
+  claim every done in result.negotiations { are_opposite(done.roles_after) }
+  claim are_opposite(result.final_roles)
+
   var negotiations = List<Negotiation>(), agreed = roles.with_host(script.first_host), free_us = 0
   var a = Progress { side: :a }, b = Progress { side: :b }
   loop {
