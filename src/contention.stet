@@ -2,7 +2,7 @@
 import random { Rng }
 import ./roles { Roles }
 import ./script { Script, Side }
-import ./timeline { Timeline, is_open }
+import ./timeline { Event, Timeline, has_asked, is_open }
 
 // What a peer brings to a negotiation: when it first wants to ask, and its source of delays.
 pub data Entrant { asks_at_us: Int?, rng: Rng }
@@ -46,6 +46,20 @@ fn first_of(a: Turn?, b: Turn?) -> (Side, Turn)? {
   if is_b_first { (:b, of_b) } else { (:a, of_a) }
 }
 
+spec fn asks_as_wanted(events: [Event], side: Side, entrant: Entrant) -> Bool {
+  entrant.asks_at_us is not none or not has_asked(events, side)
+}
+
+spec fn asks_before(entrant: Entrant, deadline_us: Int) -> Bool {
+  entrant.asks_at_us is some(at_us) and at_us < deadline_us
+}
+
+// At most how many more turns this peer has, counting the other's turns to receive its requests.
+spec fn turns_left(peer: Peer, timeline: Timeline) -> Int {
+  retries_left = max(timeline.backoff.max_retries - timeline.backoffs_by(peer.side), 0)
+  2 * (retries_left + if peer.request is :to_send(_) { 1 } else { 0 }) + peer.arrivals.size
+}
+
 // Returns none if no request is heard before the deadline.
 pub fn contend(
   script: Script,
@@ -55,11 +69,24 @@ pub fn contend(
   deadline_us: Int,
   edit timeline: Timeline,
 ) -> Heard? {
-  claim timeline.backoff == old timeline.backoff
-  claim if is_open(old timeline.events) { is_open(timeline.events) }
+  proved require timeline.events.is_empty()
+  claim timeline.backoff == old timeline.backoff and is_open(timeline.events)
+  claim asks_as_wanted(timeline.events, :a, entrant_a)
+    and asks_as_wanted(timeline.events, :b, entrant_b)
+  claim if asks_before(entrant_a, deadline_us) or asks_before(entrant_b, deadline_us) {
+    has_asked(timeline.events, :a) or has_asked(timeline.events, :b)
+  }
 
   var a = Peer(:a, entrant_a), b = Peer(:b, entrant_b)
   loop {
+    decreases turns_left(a, timeline) + turns_left(b, timeline)
+    invariant a.side == :a and b.side == :b
+    invariant if entrant_a.asks_at_us is none { a.request is :nothing }
+    invariant if entrant_b.asks_at_us is none { b.request is :nothing }
+    invariant has_asked(timeline.events, :a)
+      or has_asked(timeline.events, :b)
+      or (identical(a, Peer(:a, entrant_a)) and identical(b, Peer(:b, entrant_b)))
+
     (side, turn) = try first_of(a.next_turn(), b.next_turn())
     at_us = turn.at_us
     if at_us >= deadline_us { return none }

@@ -3,7 +3,7 @@ import json { Json }
 import ./contention { Entrant, Heard }
 import ./roles { Roles, are_opposite }
 import ./script { Answer, Script, Side }
-import ./timeline { Action, Event, Timeline, is_open, keeps_to_windows }
+import ./timeline { Action, Event, Timeline, has_asked, is_open, keeps_to_windows }
 
 pub type Ending = swapped | rejected | timed_out
 
@@ -72,6 +72,13 @@ pub fn negotiate(script: Script, a: Intent, b: Intent, agreed: Roles) -> Negotia
 
   claim if result is some(done) {
     keeps_to_windows(done.events, script.backoff) and keeps_to_timeouts(done, script)
+  }
+
+  claim (result is none) == (a.entrant.asks_at_us is none and b.entrant.asks_at_us is none)
+  claim if result is some(done) {
+    (has_asked(done.events, :a) or has_asked(done.events, :b))
+      and (a.entrant.asks_at_us is not none or not has_asked(done.events, :a))
+      and (b.entrant.asks_at_us is not none or not has_asked(done.events, :b))
   }
 
   started_us = try earliest(a.entrant.asks_at_us, b.entrant.asks_at_us)

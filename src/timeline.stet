@@ -30,6 +30,10 @@ pub spec fn is_open(events: [Event]) -> Bool {
   every event in events { not is_closing(event.action.value) }
 }
 
+pub spec fn has_asked(events: [Event], side: Side) -> Bool {
+  any event in events { event.peer == side and event.action.value is :asked }
+}
+
 pub spec fn backoffs_in(events: [Event], side: Side) -> Int {
   events.count(event => event.peer == side and event.action.value is :backed_off(_))
 }

@@ -4,7 +4,7 @@ import ./contention { Entrant }
 import ./negotiation { Intent, Negotiation, changes_only_by_swap, ends_as_shown, keeps_to_timeouts }
 import ./roles { Roles, are_opposite }
 import ./script { Script, Side }
-import ./timeline { keeps_to_windows }
+import ./timeline { has_asked, keeps_to_windows }
 
 // At most 15 digits, which JSON readers and spreadsheets keep exactly.
 pub type Seed = Int where 0 <= it <= 999_999_999_999_999
@@ -26,6 +26,8 @@ fn Progress.intent(self, script: Script, seed: Seed, earlier: Size, free_us: Int
 }
 
 fn Progress.move_past(edit self, done: Negotiation) {
+  claim @asks_made == old @asks_made + if has_asked(done.events, @side) { 1 } else { 0 }
+
   if done.has(@side, :asked) { @asks_made += 1 }
   if done.has(@side, :heard_request) { @answers_given += 1 }
 }
@@ -59,9 +61,20 @@ pub fn play(script: Script, seed: Seed) -> Trace uses nothing {
   claim every done in result.negotiations { are_opposite(done.roles_after) }
   claim are_opposite(result.final_roles)
 
+  // It always finishes, and each ask in the script is made in one negotiation.
+  claim terminates
+  claim result.negotiations.count(done => has_asked(done.events, :a)) == script.a.asks_at_us.size
+  claim result.negotiations.count(done => has_asked(done.events, :b)) == script.b.asks_at_us.size
+
   var negotiations = List<Negotiation>(), agreed = roles.with_host(script.first_host), free_us = 0
   var a = Progress { side: :a }, b = Progress { side: :b }
   loop {
+    decreases script.a.asks_at_us.size - a.asks_made + script.b.asks_at_us.size - b.asks_made
+    invariant a.side == :a and a.asks_made <= script.a.asks_at_us.size
+    invariant b.side == :b and b.asks_made <= script.b.asks_at_us.size
+    invariant a.asks_made == negotiations.count(done => has_asked(done.events, :a))
+    invariant b.asks_made == negotiations.count(done => has_asked(done.events, :b))
+
     of_a = a.intent(script, seed, negotiations.size, free_us)
     of_b = b.intent(script, seed, negotiations.size, free_us)
     done = negotiation.negotiate(script, of_a, of_b, agreed) else break

@@ -56,3 +56,29 @@ test "a seed gives the trace that it always has" {
   ]
   expect trace.negotiations.map(done => done.ended_us) == [89, 2234]
 }
+
+test "any script plays, and its events are in time order" (given: Script, seed: Seed) {
+  events = play(given, seed).negotiations.flat_map(done => done.events)
+  expect events.map(event => event.at_us).is_sorted()
+}
+
+test "the longest times and the most retries don't overflow" {
+  hour_us = 3_600_000_000
+  peer = script.PeerScript {
+    asks_at_us: List.filled(100, script.Micros(hour_us)),
+    answer_delay_us: hour_us,
+    link_delay_us: each(1, hour_us),
+    timeout_us: hour_us,
+  }
+
+  window_us = each(1, hour_us)
+  backoff = script.Backoff {
+    first_window_us: window_us,
+    max_window_us: window_us,
+    max_retries: 100,
+  }
+
+  trace = play(Script { a: peer, b: peer, backoff }, 999_999_999_999_999)
+  expect trace.negotiations.size >= 100
+    and trace.negotiations.all(done => done.ending is :timed_out)
+}
