@@ -2,6 +2,7 @@
 import csv
 import error
 import sql { Row }
+import tasks
 import server/db { Tx }
 import server/http { Response, SignedIn }
 import server/row_ids { Id }
@@ -93,6 +94,7 @@ fn export_outcomes(
   columns: List<Text> = ["seed", "final_host"]
   sheet.write_row(columns + tally_columns)
   for outcome in tx.all<Outcome>("select * from {rows} order by seed") {
+    if not tasks.yield_now() { fail error.unavailable("the export was interrupted") }
     sheet.write_cell("{outcome.seed}")
     sheet.write_cell(outcome.final_host.name)
     end_with_tally(edit sheet, outcome.tally.value)
