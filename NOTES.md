@@ -21,3 +21,23 @@ SPEC.md is a brief, so these were decided here. Each changes what a trace means.
 5. A run counts each of my seeds exactly once, even if the server crashes, and what it lists and
    exports for a seed is what that seed's trace shows.
 6. No other engineer can see or change my scripts and runs.
+
+## Other rules
+- An ask that falls due while the peer is already in a negotiation waits for that to end.
+- Two asks that collide make one negotiation, which uses up both. The peer that hears the winning
+  request answers as its script says, so it may reject a swap that it had asked for itself.
+- An ask that's rejected or times out isn't made again.
+- The window starts again from its first size in each negotiation.
+- Collisions don't restart a timer, and both timers run until the negotiation ends. Peers that have
+  given up wait for the timeout, so that's a stall.
+- Within one microsecond, a timeout comes first, then arrivals, then sends, and a goes before b.
+- A collision counts once, though both peers see it. `stalls` counts negotiations, and
+  `stalled_seeds` counts the seeds that had any. `longest_us` includes stalls.
+- A script can't be edited. Save a new one, which may have the same name.
+- A seed is from 0 to 999,999,999,999,999, so that JSON readers and spreadsheets keep it exactly.
+- A run has at most 100,000 seeds. An engineer can keep 1,000 scripts and 1,000 runs, with
+  2,000,000 seeds in all, and gets 409 past that.
+- Until a run is done, its totals and outcomes cover the seeds so far, and exporting its outcomes
+  gets 409.
+- Someone else's script or run gets 404.
+- A request that's sent again with the same `idempotency-key` header makes no second script or run.

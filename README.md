@@ -1,3 +1,92 @@
 # Role Swap Arbitration Lab
 
-An HTTP service on Postgres that simulates how the two ends of a dual-role port settle who is host and who is device.
+An HTTP service that simulates how the two ends of a dual-role port settle who is host and who is
+device. Submit a script for the two peers, run it over thousands of seeds, study the traces that
+stalled or ran long, and export the runs as CSV.
+
+## Running it
+Build it with `stet build`, and give it a Postgres database, version 14 or later:
+
+    DATABASE_URL=postgres://lab@localhost/lab tmp/main
+
+To try it on a development database instead, run `kit/bin/with-database tmp/main`. It listens on
+127.0.0.1:8080, unless you set HOST and PORT. HOSTS lists the names that it answers to. Several
+copies can share a database.
+
+    TOKEN=$(curl -s 127.0.0.1:8080/join --json '{"name": "ann", "password": "correct horse staple"}' |
+      python3 -c 'import json, sys; print(json.load(sys.stdin)["token"])')
+    lab() { path=$1; shift; curl -s -H "Authorization: Bearer $TOKEN" "127.0.0.1:8080$path" "$@"; }
+
+    lab /scripts --json '{"name": "Both ask at once", "script": {
+      "a": {"asks_at_us": [0], "link_delay_us": 10, "timeout_us": 200},
+      "b": {"asks_at_us": [0], "link_delay_us": 20, "timeout_us": 200},
+      "backoff": {"first_window_us": 16, "max_window_us": 256}}}'
+    lab /scripts/1/runs --json '{"seed_count": 5000}'
+    lab /runs/1                  # Repeat this until its status is "done".
+    lab '/runs/1/outcomes?stalled=true&limit=3'
+    lab /scripts/1/traces/7
+    lab /runs/1/outcomes.csv -o outcomes.csv
+
+## Scripts
+Times are whole microseconds, up to an hour. A field with no default is required.
+
+| Field | Meaning | Default |
+|-|-|-|
+| `first_host` | `"a"` or `"b"` | `"a"` |
+| `a`, `b` | Each peer, with the next five fields | |
+| `.asks_at_us` | When it asks to swap: up to 100 times, earliest first | `[]` |
+| `.answers` | `"accept"`, `"reject"` or `"ignore"` for each request that it hears, in turn. The last repeats | `["accept"]` |
+| `.answer_delay_us` | How long it takes to answer | 0 |
+| `.link_delay_us` | How long its messages take to arrive, at least 1 | |
+| `.timeout_us` | How long it lets a negotiation last, from when it first asks or gets a request | |
+| `backoff.first_window_us` | The window after the first collision | |
+| `backoff.max_window_us` | The cap on the window | |
+| `backoff.max_retries` | How often a peer asks again in one negotiation, up to 100 | 16 |
+
+A negotiation goes like this. The words in code are the `action`s of a trace's events.
+1. A peer sends a request (`asked`).
+2. If a request reaches a peer whose own is unanswered, they've collided. The peer drops it and
+   waits before it asks again (`backed_off`), or has no retries left (`gave_up`). Its n-th delay is
+   at least 0 and less than min(`first_window_us` × 2ⁿ⁻¹, `max_window_us`).
+3. Any other request is answered (`heard_request`), even during a back-off. It's `ignored`, or it's
+   `rejected` and the asker learns so (`heard_rejection`), or it's `accepted`.
+4. A peer switches role as it accepts. The asker switches when that arrives, and replies
+   (`confirmed`). When the reply arrives, the new roles are `agreed`.
+5. If either peer's timer runs out first, both go back to the roles that they last agreed on
+   (`timed_out`). That's a *stall*.
+
+## Routes
+All but the first row need the token. A list gives `items`, and a `next` to send back as `?after=`.
+
+| Route | What it does |
+|-|-|
+| `POST /join`, `POST /login` | Take `name` and `password`, and give a `token` |
+| `POST /logout`, `DELETE /me` | End the session, or take `password` and delete the account with all its work |
+| `POST /scripts`, `GET /scripts` | Save a `name` and a `script`, or list the scripts |
+| `GET /scripts/:id`, `DELETE /scripts/:id` | Show a script, or delete it with its runs |
+| `GET /scripts/:id/traces/:seed` | Every event of every negotiation, for any seed |
+| `POST /scripts/:id/runs` | Play `seed_count` seeds in the background, from `first_seed` (default 0) |
+| `GET /runs` | List the runs. Takes `?script_id=` |
+| `GET /runs/:id`, `DELETE /runs/:id` | Show a run's progress and totals, or stop and delete it |
+| `GET /runs/:id/outcomes` | Each seed's swaps, rejections, stalls, collisions and longest negotiation. Takes `?stalled=true`, `?longer_than_us=` and `?order=longest` |
+| `GET /runs/:id/outcomes.csv` | A row for each seed of a finished run. Takes the same two filters |
+| `GET /runs.csv` | A row for each run, with its totals |
+
+## What's proved, and what's tested
+These are proved of the simulator, for every script and seed (`play` in src/traces.stet):
+- A peer's n-th back-off in a negotiation lies within the n-th window, which doubles up to the cap.
+- A negotiation that times out or is rejected leaves both peers in the roles that they last agreed
+  on, and one that's agreed exchanges them.
+- Every negotiation ends with one host and one device, and its last event shows those roles.
+- No negotiation outlasts the longer of the two timeouts, or times out before the shorter.
+- A simulation never loops for ever, and each peer asks in as many negotiations as it has asks.
+
+The compiler checks that the simulator reads nothing but the script and the seed, so they always
+give the same trace. A test pins one seed's delays, to notice if a later version changes them.
+
+The rest is only tested:
+- The time and order of events, and which answer is given, against a separate model on 5,000 scripts.
+- That the arithmetic doesn't overflow, which is also checked at run time.
+- That outcomes, totals and CSV files match the traces.
+- That a run counts each seed once, through crashes and lost replies.
+- That engineers can't reach each other's scripts and runs, and that quotas hold in a race.
