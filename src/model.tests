@@ -186,6 +186,7 @@ test "the simulator agrees with the model, on scripts that reach every action" {
     done = traces.play(given, seed).negotiations
     events = done.flat_map(each => each.events)
     expect events == modeled(given, seed)
+    expect done.all(each => each.events.first()?.at_us == each.started_us)
     for event in events { seen.add("{event.action.value}".cut('(').0) }
   }
 
