@@ -80,7 +80,6 @@ pub fn contend(
   var a = Peer(:a, entrant_a), b = Peer(:b, entrant_b)
   loop {
     decreases turns_left(a, timeline) + turns_left(b, timeline)
-    invariant a.side == :a and b.side == :b
     invariant if entrant_a.asks_at_us is none { a.request is :nothing }
     invariant if entrant_b.asks_at_us is none { b.request is :nothing }
     invariant has_asked(timeline.events, :a)

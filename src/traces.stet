@@ -70,6 +70,8 @@ pub fn play(script: Script, seed: Seed) -> Trace uses nothing {
   var a = Progress { side: :a }, b = Progress { side: :b }
   loop {
     decreases script.a.asks_at_us.size - a.asks_made + script.b.asks_at_us.size - b.asks_made
+
+    // Neither peer gets past the end of its asks.
     invariant a.side == :a and a.asks_made <= script.a.asks_at_us.size
     invariant b.side == :b and b.asks_made <= script.b.asks_at_us.size
     invariant a.asks_made == negotiations.count(done => has_asked(done.events, :a))
