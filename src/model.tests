@@ -3,10 +3,11 @@
 // is empty once a request has been heard. It shares only the types, so keep it that way.
 import format { Flat }
 import random { Rng }
+import ./dice { Dice }
 import ./roles { Role, Roles }
 import ./script { Answer, Answers, AskTimes, Backoff, PeerScript, Script, Side }
 import ./timeline { Action, Event }
-import ./traces
+import ./traces { Seed }
 import ./waits { Wait }
 
 type Message = request | accept | reject | confirm
@@ -23,7 +24,7 @@ data Port {
   state: State = :idle,
   timer_ends: Int? = none,
   collisions: Int = 0,
-  rng: Rng,
+  dice: Dice,
 }
 
 data Model {
@@ -63,7 +64,7 @@ fn Model.finish(edit self, p: Int, action: Action) {
     port.state = :idle
     port.timer_ends = none
     port.collisions = 0
-    port.rng = random.stream(@seed, 2 * @finished + i)
+    port.dice = Dice(@seed, 2 * @finished + i)
   }
 
   if action is :timed_out { @wire.clear() }
@@ -82,7 +83,7 @@ fn Model.receive_request(edit self, p: Int) {
 
     window_us =
       min(@backoff.first_window_us * Int(2).pow(port.collisions - 1), @backoff.max_window_us)
-    wait = Wait { collision: port.collisions, window_us, delay_us: port.rng.below(window_us) }
+    wait = Wait { collision: port.collisions, window_us, delay_us: port.dice.below(window_us) }
     port.state = :retrying_at(@now + wait.delay_us)
     return @note(p, :backed_off(wait))
   }
@@ -138,7 +139,7 @@ fn modeled(given: Script, seed: Int) -> List<Event> {
   ports = List.filled_by(2, p => {
     role: Role = if Side.all[p] == given.first_host { :host } else { :device }
     peer = if p == 0 { given.a } else { given.b }
-    Port { script: peer, role, agreed_role: role, rng: random.stream(seed, p) }
+    Port { script: peer, role, agreed_role: role, dice: Dice(seed, p) }
   })
 
   var model = Model { backoff: given.backoff, seed, ports }
@@ -179,6 +180,11 @@ fn some_script(edit rng: Rng) -> Script {
   }
 }
 
+// Returns a number from 1 to `most`. One of a few bits is as likely as one of many.
+fn some_size(edit rng: Rng, most: Int) -> Int {
+  max(rng.between(1, most) >> rng.below(u64(most).bit_width()), 1)
+}
+
 test "the simulator agrees with the model, on scripts that reach every action" {
   var rng = random.new(0), seen = Set<Text>()
   for seed in 0..5000 {
@@ -191,4 +197,28 @@ test "the simulator agrees with the model, on scripts that reach every action" {
   }
 
   expect seen.size == 11
+}
+
+test "the simulator agrees with the model, for seeds and windows of every size" {
+  hour_us = 3_600_000_000
+  var rng = random.new(1), widest_delay_us = 0
+  for _ in 0..5000 {
+    var given = some_script(edit rng)
+    given.a.asks_at_us = [0, 0, 150]
+    given.b.asks_at_us = [0, 150]
+    first_window_us = some_size(edit rng, hour_us)
+    max_window_us = min(first_window_us + some_size(edit rng, hour_us) - 1, hour_us)
+    given.backoff = Backoff { first_window_us, max_window_us }
+
+    seed: Seed = some_size(edit rng, 999_999_999_999_999)
+    events = traces.play(given, seed).negotiations.flat_map(each => each.events)
+    expect events == modeled(given, seed)
+    for event in events {
+      if event.action.value is :backed_off(wait) {
+        widest_delay_us = max(widest_delay_us, wait.delay_us)
+      }
+    }
+  }
+
+  expect widest_delay_us > 1 << 31
 }
