@@ -34,7 +34,7 @@ test "one swap satisfies both of two asks that collide" {
   expect trace.negotiations.size == 1 and trace.final_roles == b_is_host
 }
 
-// Saved runs depend on this. If it fails, the traces of their seeds have changed.
+// Saved runs depend on this, and on pinned.tests. If it fails, their seeds' traces have changed.
 test "a seed gives the trace that it always has" {
   trace = play(asking([0, 2000], [0, 2000]), 7)
   backoffs = trace.negotiations

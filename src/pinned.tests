@@ -1,0 +1,99 @@
+// Traces aren't stored, so saved runs depend on all of these. If one fails, a seed's trace or its
+// outcome has changed, and old runs would disagree with it. Mend the code, and not the numbers.
+import codec
+import json
+import sha256 { Sha256 }
+import ./dice { Dice }
+import ./helpers { clash, told }
+import ./outcomes
+import ./script { Answer, Backoff, Micros, PeerScript, Script, Side }
+import ./traces { Seed }
+
+const hour_us = 3_600_000_000
+const largest_seed = 999_999_999_999_999
+
+// Both peers ask at once, and have an hour to settle it.
+fn with_windows(first_window_us: Int, max_window_us: Int, asks: Size = 1) -> Script {
+  peer = PeerScript { ..clash.a, asks_at_us: List.filled(asks, Micros(0)), timeout_us: hour_us }
+  Script { a: peer, b: peer, backoff: Backoff { first_window_us, max_window_us } }
+}
+
+fn last_backoffs(given: Script, seed: Seed) -> List<Text> {
+  last = traces.play(given, seed).negotiations.last() else panic("both ask")
+  told(last.events).filter(line => line.contains("backed_off"))
+}
+
+test "the largest seed, with an odd first window" {
+  expect last_backoffs(with_windows(3, 37), largest_seed) == [
+    "10 a backed_off 2/3",
+    "10 b backed_off 1/3",
+    "21 a backed_off 0/6",
+    "22 b backed_off 3/6",
+    "31 b backed_off 7/12",
+    "35 a backed_off 10/12",
+    "48 a backed_off 14/24",
+    "55 b backed_off 22/24",
+  ]
+}
+
+test "seeds on both sides of 32 bits, with the largest odd window" {
+  (seed, a_delay_us, b_delay_us) = each(
+    (0, 2_164_546_797, 1_427_046_826),
+    ((1 << 32) - 1, 1_207_833_950, 2_456_357_875),
+    (1 << 32, 2_656_766_260, 2_990_095_605),
+  )
+
+  expect last_backoffs(with_windows(hour_us - 1, hour_us), seed)
+    == ["10 a backed_off {a_delay_us}/3599999999", "10 b backed_off {b_delay_us}/3599999999"]
+}
+
+test "the hundredth negotiation" {
+  expect last_backoffs(with_windows(1001, 1001, asks: 100), 123_456_789_012_345)
+    == ["40811 a backed_off 501/1001", "40811 b backed_off 836/1001"]
+}
+
+// ## A digest of many traces
+
+// A script's times are all below one `scale_us`, so that its peers still collide when that's large.
+fn some_peer(edit dice: Dice, scale_us: Int) -> PeerScript {
+  var asks = List<Micros>(), answers = List<Answer>()
+  for _ in 0..dice.below(6) { asks.push(dice.below(scale_us / 16)) }
+  for _ in 0..=dice.below(4) { answers.push(Answer.all[dice.below(3)]) }
+  PeerScript {
+    asks_at_us: asks.sorted(),
+    answers,
+    answer_delay_us: dice.below(scale_us / 64),
+    link_delay_us: 1 + dice.below(scale_us / 32),
+    timeout_us: 1 + dice.below(scale_us),
+  }
+}
+
+fn some_script(edit dice: Dice) -> Script {
+  scale_us = hour_us >> dice.below(26)
+  first_window_us = 1 + dice.below(scale_us / 64)
+  Script {
+    first_host: Side.all[dice.below(2)],
+    a: some_peer(edit dice, scale_us),
+    b: some_peer(edit dice, scale_us),
+    backoff: Backoff {
+      first_window_us,
+      max_window_us: first_window_us + dice.below(scale_us / 8),
+      max_retries: dice.below(12),
+    },
+  }
+}
+
+test "5,000 scripts of every scale give the traces and outcomes that they always have" {
+  var dice = Dice(0, 0), hash = Sha256(), collisions = 0
+  for _ in 0..5000 {
+    trace = traces.play(some_script(edit dice), dice.below(largest_seed + 1))
+    outcome = outcomes.of(trace)
+    hash.add(json.encode(trace.negotiations))
+    hash.add(json.encode(outcome))
+    collisions += outcome.tally.value.collisions
+  }
+
+  expect collisions == 22_049
+  expect codec.hex(hash.digest())
+    == "c31dbf15f07723c4ab9ceee701196805e522dadacf0f07238cbacd0a6676205d"
+}
