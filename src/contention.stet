@@ -1,5 +1,9 @@
 // The first half of a negotiation: the peers ask, collide and back off until one request is heard.
 import random { Rng }
+import ./protocol {
+  arrivals_due_us, is_quiet, is_unanswered, keeps_to_delays, last_by, meets_each_request,
+  no_arrival_is_overdue, no_retry_is_overdue, retry_due_us,
+}
 import ./roles { Roles }
 import ./script { Script, Side }
 import ./timeline { Event, Timeline, has_asked, is_open }
@@ -60,6 +64,21 @@ spec fn turns_left(peer: Peer, timeline: Timeline) -> Int {
   2 * (retries_left + if peer.request is :to_send(_) { 1 } else { 0 }) + peer.arrivals.size
 }
 
+// What the peer is about to do is what the events so far say that it should.
+spec fn is_as_shown(peer: Peer, events: [Event], script: Script) -> Bool {
+  peer.arrivals.items() == arrivals_due_us(events, peer.side, script)
+    and (peer.request is :unanswered) == is_unanswered(events, peer.side)
+    and match peer.request {
+      :to_send(at_us) =>
+        last_by(events, peer.side) is none or retry_due_us(events, peer.side) == some(at_us)
+      :unanswered | :nothing => retry_due_us(events, peer.side) is none
+    }
+}
+
+spec fn unanswered_count(peer: Peer) -> Int {
+  if peer.request is :unanswered { 1 } else { 0 }
+}
+
 // Returns none if no request is heard before the deadline.
 pub fn contend(
   script: Script,
@@ -69,12 +88,21 @@ pub fn contend(
   deadline_us: Int,
   edit timeline: Timeline,
 ) -> Heard? {
-  proved require timeline.events.is_empty()
+  proved require timeline.events.is_empty() and timeline.backoff == script.backoff
   claim timeline.backoff == old timeline.backoff and is_open(timeline.events)
   claim asks_as_wanted(timeline.events, :a, entrant_a)
     and asks_as_wanted(timeline.events, :b, entrant_b)
   claim if asks_before(entrant_a, deadline_us) or asks_before(entrant_b, deadline_us) {
     has_asked(timeline.events, :a) or has_asked(timeline.events, :b)
+  }
+
+  claim keeps_to_delays(timeline.events)
+  claim meets_each_request(timeline.events, script)
+  claim if result is not none {
+    is_quiet(timeline.events, script)
+  } else {
+    no_retry_is_overdue(timeline.events, deadline_us)
+      and no_arrival_is_overdue(timeline.events, deadline_us, script)
   }
 
   var a = Peer(:a, entrant_a), b = Peer(:b, entrant_b)
@@ -85,6 +113,15 @@ pub fn contend(
     invariant has_asked(timeline.events, :a)
       or has_asked(timeline.events, :b)
       or (identical(a, Peer(:a, entrant_a)) and identical(b, Peer(:b, entrant_b)))
+    invariant a.side == :a and b.side == :b and timeline.backoff == script.backoff
+    invariant is_as_shown(a, timeline.events, script)
+    invariant is_as_shown(b, timeline.events, script)
+    invariant keeps_to_delays(timeline.events)
+    invariant meets_each_request(timeline.events, script)
+
+    // Each request that's unanswered is matched by one on the link. So when one is heard, it was
+    // the only one, and its sender isn't backing off.
+    invariant a.arrivals.size + b.arrivals.size == unanswered_count(a) + unanswered_count(b)
 
     (side, turn) = try first_of(a.next_turn(), b.next_turn())
     at_us = turn.at_us

@@ -1,6 +1,7 @@
 // One negotiation, from its first request until it's agreed, rejected or timed out.
 import json { Json }
 import ./contention { Entrant, Heard }
+import ./protocol { keeps_to_delays, meets_each_request }
 import ./roles { Roles, are_opposite }
 import ./script { Answer, Script, Side }
 import ./timeline { Action, Event, Timeline, has_asked, is_open, keeps_to_windows }
@@ -72,6 +73,10 @@ pub fn negotiate(script: Script, a: Intent, b: Intent, agreed: Roles) -> Negotia
 
   claim if result is some(done) {
     keeps_to_windows(done.events, script.backoff) and keeps_to_timeouts(done, script)
+  }
+
+  claim if result is some(done) {
+    keeps_to_delays(done.events) and meets_each_request(done.events, script)
   }
 
   claim (result is none) == (a.entrant.asks_at_us is none and b.entrant.asks_at_us is none)

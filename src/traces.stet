@@ -2,6 +2,7 @@
 import random
 import ./contention { Entrant }
 import ./negotiation { Intent, Negotiation, changes_only_by_swap, ends_as_shown, keeps_to_timeouts }
+import ./protocol { keeps_to_delays, meets_each_request }
 import ./roles { Roles, are_opposite }
 import ./script { Script, Side }
 import ./timeline { has_asked, keeps_to_windows }
@@ -45,6 +46,11 @@ spec fn last_agreed(script: Script, earlier: [Negotiation]) -> Roles {
 // a script that's already valid would make old runs disagree with their traces.
 pub fn play(script: Script, seed: Seed) -> Trace uses nothing {
   claim every done in result.negotiations { keeps_to_windows(done.events, script.backoff) }
+
+  // A collision leads to a back-off while there are retries left, and the peer waits just that
+  // long.
+  claim every done in result.negotiations { meets_each_request(done.events, script) }
+  claim every done in result.negotiations { keeps_to_delays(done.events) }
 
   // Each negotiation starts from the roles that were last agreed, and a timeout restores them.
   claim every i, done in result.negotiations {

@@ -1,0 +1,95 @@
+// What may happen next in a negotiation, judged only by the events that its trace shows. Only
+// claims use these, and they share no code with the simulator, so that one slip can't change both.
+import ./script { Script, Side }
+import ./timeline { Event, backoffs_in }
+
+// ## Back-offs
+
+pub spec fn last_by(events: [Event], side: Side) -> Event? {
+  last = try events.last()
+  if last.peer == side { last } else { last_by(events[..events.size - 1], side) }
+}
+
+// When the peer has to ask again, if it's backing off.
+pub spec fn retry_due_us(events: [Event], side: Side) -> Int? {
+  last = try last_by(events, side)
+  if last.action.value is :backed_off(wait) { last.at_us + wait.delay_us } else { none }
+}
+
+pub spec fn no_retry_is_overdue(events: [Event], at_us: Int) -> Bool {
+  (if retry_due_us(events, :a) is some(due_us) { at_us <= due_us })
+    and (if retry_due_us(events, :b) is some(due_us) { at_us <= due_us })
+}
+
+// A peer only asks again at the very end of its delay, and nothing later happens until it has.
+pub spec fn honors_delays(earlier: [Event], event: Event) -> Bool {
+  is_retry = event.action.value is :asked and last_by(earlier, event.peer) is not none
+  no_retry_is_overdue(earlier, event.at_us)
+    and (not is_retry or retry_due_us(earlier, event.peer) == some(event.at_us))
+}
+
+pub spec fn keeps_to_delays(events: [Event]) -> Bool {
+  last = events.last() else return true
+  earlier = events[..events.size - 1]
+  keeps_to_delays(earlier) and honors_delays(earlier, last)
+}
+
+// ## Collisions
+
+pub spec fn is_unanswered(events: [Event], side: Side) -> Bool {
+  last_by(events, side) is some(last) and last.action.value is :asked
+}
+
+pub spec fn is_arrival(event: Event) -> Bool {
+  event.action.value is :backed_off(_) | :gave_up | :heard_request
+}
+
+// When the requests that are on their way to a peer will arrive, oldest first.
+pub spec fn arrivals_due_us(events: [Event], to: Side, script: Script) -> [Int] {
+  last = events.last() else return []
+  due = arrivals_due_us(events[..events.size - 1], to, script)
+  if last.peer != to and last.action.value is :asked {
+    due + [last.at_us + if to is :b { script.a.link_delay_us } else { script.b.link_delay_us }]
+  } else if last.peer == to and is_arrival(last) and due.size > 0 {
+    due[1..]
+  } else {
+    due
+  }
+}
+
+pub spec fn no_arrival_is_overdue(events: [Event], at_us: Int, script: Script) -> Bool {
+  (if arrivals_due_us(events, :a, script).first() is some(due_us) { at_us <= due_us })
+    and (if arrivals_due_us(events, :b, script).first() is some(due_us) { at_us <= due_us })
+}
+
+// A request arrives one link delay after it's sent. If the peer's own is unanswered, it backs off,
+// or gives up if it has used its retries. Otherwise it hears the request.
+pub spec fn honors_requests(earlier: [Event], event: Event, script: Script) -> Bool {
+  is_collision = is_unanswered(earlier, event.peer)
+  has_retries = backoffs_in(earlier, event.peer) < script.backoff.max_retries
+  is_right_response = match event.action.value {
+    :backed_off(_) => is_collision and has_retries
+    :gave_up => is_collision and not has_retries
+    :heard_request => not is_collision
+    else => true
+  }
+
+  no_arrival_is_overdue(earlier, event.at_us, script)
+    and is_right_response
+    and (not is_arrival(event)
+      or arrivals_due_us(earlier, event.peer, script).first() == some(event.at_us))
+}
+
+pub spec fn meets_each_request(events: [Event], script: Script) -> Bool {
+  last = events.last() else return true
+  earlier = events[..events.size - 1]
+  meets_each_request(earlier, script) and honors_requests(earlier, last, script)
+}
+
+// No retry and no request is pending.
+pub spec fn is_quiet(events: [Event], script: Script) -> Bool {
+  retry_due_us(events, :a) is none
+    and retry_due_us(events, :b) is none
+    and arrivals_due_us(events, :a, script).size == 0
+    and arrivals_due_us(events, :b, script).size == 0
+}
