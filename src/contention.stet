@@ -1,8 +1,9 @@
 // The first half of a negotiation: the peers ask, collide and back off until one request is heard.
 import random { Rng }
 import ./protocol {
-  arrivals_due_us, is_quiet, is_unanswered, keeps_to_delays, last_by, meets_each_request,
-  no_arrival_is_overdue, no_retry_is_overdue, retry_due_us,
+  is_contending, keeps_to_handshake, keeps_to_roles, arrivals_due_us, is_quiet, is_unanswered,
+  keeps_to_delays, last_by, meets_each_request, no_arrival_is_overdue, no_retry_is_overdue,
+  retry_due_us,
 }
 import ./roles { Roles }
 import ./script { Script, Side }
@@ -58,6 +59,13 @@ spec fn asks_before(entrant: Entrant, deadline_us: Int) -> Bool {
   entrant.asks_at_us is some(at_us) and at_us < deadline_us
 }
 
+spec fn is_first_ask(event: Event, a: Entrant, b: Entrant) -> Bool {
+  event.action.value is :asked
+    and (a.asks_at_us == some(event.at_us) or b.asks_at_us == some(event.at_us))
+    and not asks_before(a, event.at_us)
+    and not asks_before(b, event.at_us)
+}
+
 // At most how many more turns this peer has, counting the other's turns to receive its requests.
 spec fn turns_left(peer: Peer, timeline: Timeline) -> Int {
   retries_left = max(timeline.backoff.max_retries - timeline.backoffs_by(peer.side), 0)
@@ -105,6 +113,18 @@ pub fn contend(
       and no_arrival_is_overdue(timeline.events, deadline_us, script)
   }
 
+  claim keeps_to_roles(timeline.events, roles) and keeps_to_handshake(timeline.events, script)
+  claim every event in timeline.events { event.roles == roles }
+  claim if timeline.events.first() is some(first) { is_first_ask(first, entrant_a, entrant_b) }
+  claim if result is some(heard) {
+    timeline.events.last() is some(last)
+      and last.action.value is :heard_request
+      and last.peer == heard.by
+      and last.at_us == heard.at_us
+  } else {
+    is_contending(timeline.events)
+  }
+
   var a = Peer(:a, entrant_a), b = Peer(:b, entrant_b)
   loop {
     decreases turns_left(a, timeline) + turns_left(b, timeline)
@@ -118,6 +138,15 @@ pub fn contend(
     invariant is_as_shown(b, timeline.events, script)
     invariant keeps_to_delays(timeline.events)
     invariant meets_each_request(timeline.events, script)
+    invariant keeps_to_roles(timeline.events, roles)
+    invariant keeps_to_handshake(timeline.events, script)
+    invariant every event in timeline.events { event.roles == roles }
+    invariant is_contending(timeline.events)
+    invariant if timeline.events.first() is some(first) {
+      is_first_ask(first, entrant_a, entrant_b)
+    } else {
+      identical(a, Peer(:a, entrant_a)) and identical(b, Peer(:b, entrant_b))
+    }
 
     // Each request that's unanswered is matched by one on the link. So when one is heard, it was
     // the only one, and its sender isn't backing off.

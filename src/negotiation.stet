@@ -1,7 +1,7 @@
 // One negotiation, from its first request until it's agreed, rejected or timed out.
 import json { Json }
 import ./contention { Entrant, Heard }
-import ./protocol { keeps_to_delays, meets_each_request }
+import ./protocol { keeps_to_handshake, keeps_to_roles, keeps_to_delays, meets_each_request }
 import ./roles { Roles, are_opposite }
 import ./script { Answer, Script, Side }
 import ./timeline { Action, Event, Timeline, has_asked, is_open, keeps_to_windows }
@@ -32,6 +32,14 @@ fn collisions_seen(events: [Event], side: Side) -> Int {
   events.count(event => event.peer == side and event.action.value is :backed_off(_) | :gave_up)
 }
 
+// The first event is a request, which shows the same time and roles.
+pub spec fn starts_as_shown(done: Negotiation) -> Bool {
+  first = done.events.first() else return false
+  first.action.value is :asked
+    and first.at_us == done.started_us
+    and first.roles == done.roles_before
+}
+
 // The last event, and no other, closes the negotiation. It shows the same ending, time and roles.
 pub spec fn ends_as_shown(done: Negotiation) -> Bool {
   last = done.events.last() else return false
@@ -52,6 +60,17 @@ pub spec fn changes_only_by_swap(done: Negotiation) -> Bool {
   before = done.roles_before
   done.roles_after
     == if done.ending is :swapped { Roles { a: before.b, b: before.a } } else { before }
+}
+
+// Neither peer is left with a role that it didn't consent to: one accepted, and then the other
+// confirmed.
+pub spec fn swaps_only_by_consent(done: Negotiation) -> Bool {
+  if done.roles_after == done.roles_before { return true }
+  [.., accept, confirm, agreement] = done.events else return false
+  accept.action.value is :accepted
+    and confirm.action.value is :confirmed
+    and agreement.action.value is :agreed
+    and accept.peer != confirm.peer
 }
 
 // Nobody is left hanging, and nothing times out early.
@@ -78,6 +97,12 @@ pub fn negotiate(script: Script, a: Intent, b: Intent, agreed: Roles) -> Negotia
   claim if result is some(done) {
     keeps_to_delays(done.events) and meets_each_request(done.events, script)
   }
+
+  claim if result is some(done) {
+    keeps_to_roles(done.events, agreed) and keeps_to_handshake(done.events, script)
+  }
+
+  claim if result is some(done) { starts_as_shown(done) and swaps_only_by_consent(done) }
 
   claim (result is none) == (a.entrant.asks_at_us is none and b.entrant.asks_at_us is none)
   claim if result is some(done) {

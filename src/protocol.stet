@@ -1,5 +1,6 @@
 // What may happen next in a negotiation, judged only by the events that its trace shows. Only
 // claims use these, and they share no code with the simulator, so that one slip can't change both.
+import ./roles { Role, Roles }
 import ./script { Script, Side }
 import ./timeline { Event, backoffs_in }
 
@@ -92,4 +93,65 @@ pub spec fn is_quiet(events: [Event], script: Script) -> Bool {
     and retry_due_us(events, :b) is none
     and arrivals_due_us(events, :a, script).size == 0
     and arrivals_due_us(events, :b, script).size == 0
+}
+
+// ## Roles
+
+spec fn flipped(role: Role) -> Role {
+  if role is :host { :device } else { :host }
+}
+
+// A peer changes its own role as it accepts or confirms, and a timeout restores both. Every other
+// event shows the roles as they were, which at first are the ones that were last agreed.
+pub spec fn shows_right_roles(earlier: [Event], event: Event, agreed: Roles) -> Bool {
+  held = if earlier.last() is some(last) { last.roles } else { agreed }
+  event.roles == match event.action.value {
+    :accepted | :confirmed if event.peer is :a => Roles { a: flipped(held.a), b: held.b }
+    :accepted | :confirmed => Roles { a: held.a, b: flipped(held.b) }
+    :timed_out => agreed
+    else => held
+  }
+}
+
+pub spec fn keeps_to_roles(events: [Event], agreed: Roles) -> Bool {
+  last = events.last() else return true
+  earlier = events[..events.size - 1]
+  keeps_to_roles(earlier, agreed) and shows_right_roles(earlier, last, agreed)
+}
+
+// ## The handshake
+
+// Once a request is heard, each step is followed on time by the next, unless a timeout comes first.
+pub spec fn follows(last: Event, event: Event, script: Script) -> Bool {
+  action = event.action.value
+  sender = if last.peer is :a { script.a } else { script.b }
+  gap_us = event.at_us - last.at_us
+  is_delivered = event.peer != last.peer and gap_us == sender.link_delay_us
+  is_cut_off = action is :timed_out and gap_us <= sender.link_delay_us
+  match last.action.value {
+    :asked | :backed_off(_) | :gave_up => action is :asked | :timed_out or is_arrival(event)
+    :heard_request => match action {
+      :ignored => event.peer == last.peer and gap_us == 0
+      :accepted | :rejected => event.peer == last.peer and gap_us == sender.answer_delay_us
+      :timed_out => gap_us <= sender.answer_delay_us
+      else => false
+    }
+    :ignored => action is :timed_out
+    :rejected => (action is :heard_rejection and is_delivered) or is_cut_off
+    :accepted => (action is :confirmed and is_delivered) or is_cut_off
+    :confirmed => (action is :agreed and is_delivered) or is_cut_off
+    :heard_rejection | :agreed | :timed_out => false
+  }
+}
+
+// It begins with a request, and each event is one that may follow the one before.
+pub spec fn keeps_to_handshake(events: [Event], script: Script) -> Bool {
+  last = events.last() else return true
+  earlier = events[..events.size - 1]
+  before = earlier.last() else return last.action.value is :asked
+  keeps_to_handshake(earlier, script) and follows(before, last, script)
+}
+
+pub spec fn is_contending(events: [Event]) -> Bool {
+  if events.last() is some(last) { last.action.value is :asked | :backed_off(_) | :gave_up }
 }

@@ -1,8 +1,11 @@
 // Plays a whole script with one seed.
 import random
 import ./contention { Entrant }
-import ./negotiation { Intent, Negotiation, changes_only_by_swap, ends_as_shown, keeps_to_timeouts }
-import ./protocol { keeps_to_delays, meets_each_request }
+import ./negotiation {
+  Intent, Negotiation, changes_only_by_swap, ends_as_shown, keeps_to_timeouts, starts_as_shown,
+  swaps_only_by_consent,
+}
+import ./protocol { keeps_to_handshake, keeps_to_roles, keeps_to_delays, meets_each_request }
 import ./roles { Roles, are_opposite }
 import ./script { Script, Side }
 import ./timeline { has_asked, keeps_to_windows }
@@ -61,6 +64,15 @@ pub fn play(script: Script, seed: Seed) -> Trace uses nothing {
   claim result.final_roles == last_agreed(script, result.negotiations)
   claim every done in result.negotiations {
     ends_as_shown(done) and keeps_to_timeouts(done, script)
+  }
+
+  // Its events show those roles from the first, and they only change by an accept and a confirm.
+  claim every done in result.negotiations {
+    starts_as_shown(done) and keeps_to_roles(done.events, done.roles_before)
+  }
+
+  claim every done in result.negotiations {
+    keeps_to_handshake(done.events, script) and swaps_only_by_consent(done)
   }
 
   // However a negotiation ends, it leaves one host and one device.
