@@ -87,6 +87,16 @@ spec fn unanswered_count(peer: Peer) -> Int {
   if peer.request is :unanswered { 1 } else { 0 }
 }
 
+// None of the peer's turns is in the past, and its requests arrive in the order they were sent.
+spec fn is_up_to_date(peer: Peer, now_us: Int, link_delay_us: Int) -> Bool {
+  arrivals = peer.arrivals.items()
+  (if peer.request is :to_send(at_us) { now_us <= at_us })
+    and (every at_us in arrivals { now_us <= at_us <= now_us + link_delay_us })
+    and every i in 0..arrivals.size {
+      every j in i..arrivals.size { arrivals[i] <= arrivals[j] }
+    }
+}
+
 // Returns none if no request is heard before the deadline.
 pub fn contend(
   script: Script,
@@ -114,7 +124,7 @@ pub fn contend(
   }
 
   claim keeps_to_roles(timeline.events, roles) and keeps_to_handshake(timeline.events, script)
-  claim every event in timeline.events { event.roles == roles }
+  claim every event in timeline.events { event.roles == roles and event.at_us < deadline_us }
   claim if timeline.events.first() is some(first) { is_first_ask(first, entrant_a, entrant_b) }
   claim if result is some(heard) {
     timeline.events.last() is some(last)
@@ -140,7 +150,12 @@ pub fn contend(
     invariant meets_each_request(timeline.events, script)
     invariant keeps_to_roles(timeline.events, roles)
     invariant keeps_to_handshake(timeline.events, script)
-    invariant every event in timeline.events { event.roles == roles }
+    invariant every event in timeline.events { event.roles == roles and event.at_us < deadline_us }
+    invariant if timeline.events.last() is some(last) {
+      is_up_to_date(a, last.at_us, script.b.link_delay_us)
+        and is_up_to_date(b, last.at_us, script.a.link_delay_us)
+    }
+
     invariant is_contending(timeline.events)
     invariant if timeline.events.first() is some(first) {
       is_first_ask(first, entrant_a, entrant_b)

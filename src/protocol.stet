@@ -144,12 +144,14 @@ pub spec fn follows(last: Event, event: Event, script: Script) -> Bool {
   }
 }
 
-// It begins with a request, and each event is one that may follow the one before.
+// It begins with a request, and each event may follow the one before, and is no earlier.
 pub spec fn keeps_to_handshake(events: [Event], script: Script) -> Bool {
   last = events.last() else return true
   earlier = events[..events.size - 1]
   before = earlier.last() else return last.action.value is :asked
-  keeps_to_handshake(earlier, script) and follows(before, last, script)
+  keeps_to_handshake(earlier, script)
+    and before.at_us <= last.at_us
+    and follows(before, last, script)
 }
 
 pub spec fn is_contending(events: [Event]) -> Bool {
