@@ -1,6 +1,7 @@
 // Plays runs in the background, a batch of seeds at a time. One transaction saves a batch's
 // outcomes, adds them to the run's totals and queues the next batch. So a run has one job at most,
-// and a crash can't lose a seed or count it twice.
+// and a crash can't lose a seed or count it twice. run_rules.stet has the database check each
+// batch.
 import error
 import json { Json }
 import tasks
@@ -33,8 +34,9 @@ pub fn queue_next(edit tx: Tx, owner: Owner, run_id: Id<Runs>) {
 }
 
 pub fn work() {
-  // A batch only fails if the server or the database does, so it's always worth another try. The
-  // work is all computing, so more at once would only slow down requests.
+  // A batch only fails if the server or the database does, or a bug makes it break a rule. Another
+  // try gets past those once they're mended. The work is all computing, so more at once would only
+  // slow down requests.
   options = jobs.Options { give_up: :not_ever, max_concurrent: 2 }
   Batches {}.run(:exact, play, save, options)
 }

@@ -4,6 +4,7 @@ import server/idempotency_sql
 import server/jobs_sql
 import server/members_sql
 import server/session_sql
+import ./run_rules
 
 pub const accounts: members_sql.Accounts = members_sql.Accounts {}
 
@@ -62,5 +63,13 @@ pub Migrations is db.Schema {
           primary key (run_id, seed))
         """,
     ),
+
+    // A build from before these already keeps them.
+    run_rules.starts_empty.ignorable(),
+    run_rules.outcome_is_final.ignorable(),
+    run_rules.script_is_final.ignorable(),
+    run_rules.keeps_its_seeds.ignorable(),
+    run_rules.adds_up.ignorable(),
+    run_rules.counts_its_outcomes.ignorable(),
   ]
 }

@@ -1,7 +1,9 @@
 // These tests run the real server beside an empty database, on a simulated network and clock.
 import csv
+import error
 import json
 import keys { FakeKeys }
+import sql
 import tasks
 import server/access_test { Customer }
 import server/db { Schema }
@@ -279,6 +281,108 @@ test "runs that are played at the same time each get their own totals" {
       i => post_run(engineers[i % 2], script_ids[i % 2], 600, first_seed: 100 * i).int_at("id"),
     )
     for i, id in run_ids { expect_totals(when_done(engineers[i % 2], id), 100 * i, 600) }
+  })
+}
+
+// ## Rules that the database keeps
+// These write to the tables directly, as a route or a job with a bug would.
+
+// Sends the statements in one transaction, and returns the name of any rule that refuses it.
+fn broken_rule(statements: [Sql]) -> Text? {
+  with db.Pool = db.new_pool(), db.Db = test_db.of_scene() {
+    db.transaction(tx => {
+      for statement in statements { tx.execute(db.unchecked(statement)) }
+    }) catch error.Error(e) {
+      if e.cause is :constraint(name) | :duplicate(name) { return "{name}" }
+      reason = "{e.reason}"
+      return reason.strip_prefix("it broke the rule ") else fail e
+    }
+  }
+
+  none
+}
+
+// Run 1 has the seeds from 10 to 19. It has played the first two, and has no job.
+fn with_half_played_run(scene: fn()) {
+  with_server(() => {
+    ann = join("ann")
+    _ = (add_script(ann), add_script(ann))
+    expect broken_rule([
+      """
+        insert into run (member_id, script_id, first_seed, seed_count)
+        select member_id, id, 10, 10 from script where id = 1
+        """,
+      "insert into outcome values (1, 10, 'a', 1, 0, 0, 2, 80), (1, 11, 'b', 0, 1, 2, 3, 90)",
+      """
+        update run set seeds_done = 2, stalled_seeds = 1, swaps = 1, rejections = 1, stalls = 2,
+          collisions = 5, longest_us = 90
+        """,
+    ]) is none
+
+    scene()
+  })
+}
+
+fn store_batch(first_seed: Int = 12, second_seed: Int = 13) -> Sql {
+  """
+    insert into outcome
+    values (1, {first_seed}, 'a', 3, 1, 2, 10, 95), (1, {second_seed}, 'a', 4, 3, 0, 20, 70)
+    """
+}
+
+const count_batch: Sql = """
+  update run set seeds_done = 4, stalled_seeds = 2, swaps = 8, rejections = 5, stalls = 4,
+    collisions = 35, longest_us = 95
+  """
+
+const counted_columns: List<Sql> = [
+  "seeds_done", "stalled_seeds", "swaps", "rejections", "stalls", "collisions", "longest_us",
+]
+
+test "a batch that adds up is saved, whichever table is written first" {
+  statements = each([store_batch(), count_batch], [count_batch, store_batch()])
+  with_half_played_run(() => { expect broken_rule(statements) is none })
+}
+
+test "a batch is refused if any of the run's totals is out by one" {
+  with_half_played_run(() => {
+    for column in counted_columns {
+      for error_size in [-1, 1] {
+        slip: Sql = "update run set {column} = {column} + {error_size}"
+        expect broken_rule([store_batch(), count_batch, slip]) == "run_adds_up"
+        expect broken_rule([slip]) == "run_adds_up"
+      }
+    }
+  })
+}
+
+test "a batch is refused if it's only stored, only counted, or isn't the run's next seeds" {
+  with_half_played_run(() => {
+    expect broken_rule([store_batch()]) == "run_adds_up"
+    expect broken_rule([count_batch]) == "run_adds_up"
+    expect broken_rule([store_batch(12, 14), count_batch]) == "run_adds_up"
+    expect broken_rule([store_batch(11, 12), count_batch]) == "outcome_pkey"
+    expect broken_rule([store_batch(8, 9)]) == "outcome_is_in_run"
+  })
+}
+
+test "a run starts empty, and nothing that its totals rest on can be changed" {
+  with_half_played_run(() => {
+    for column in counted_columns {
+      expect broken_rule([
+        """
+          insert into run (member_id, script_id, first_seed, seed_count, {column})
+          select member_id, id, 0, 5, 1 from script
+          """,
+      ]) == "run_starts_empty"
+    }
+
+    expect broken_rule(["update outcome set final_host = 'b'"]) == "outcome_is_final"
+    expect broken_rule(["delete from outcome where seed = 10"]) == "outcome_stays_with_run"
+    expect broken_rule(["update script set script = 'null'"]) == "script_is_final"
+    expect broken_rule(["update run set script_id = 2"]) == "run_keeps_its_seeds"
+    expect broken_rule(["update run set first_seed = 11"]) == "run_keeps_its_seeds"
+    expect broken_rule(["update run set seed_count = 2"]) == "run_keeps_its_seeds"
   })
 }
 
