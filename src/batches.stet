@@ -15,7 +15,7 @@ import ./outcomes { Outcome }
 import ./run { Run }
 import ./script { Script }
 import ./scripts
-import ./traces
+import ./traces { Seed }
 
 pub const batch_size = 500
 
@@ -50,8 +50,26 @@ fn look_up(owner: Owner, run_id: Id<Runs>) -> (Run, Script)? {
 }
 
 fn play(owner: Owner, job: jobs.Job<NextBatch>) -> List<Outcome> {
+  (found, given) = look_up(owner, job.value.run_id) else return []
+  play_next_seeds(found, given)
+}
+
+fn play_next_seeds(found: Run, given: Script) -> List<Outcome> {
+  // It's a full batch, or else all that's left.
+  claim if succeeds and found.seeds_done <= found.seed_count {
+    result.size == min(batch_size, found.seed_count - found.seeds_done)
+  }
+
+  // Each outcome is that of its own seed's trace, and they go on from where the run had got to.
+  claim if succeeds {
+    every i, outcome in result {
+      outcome.seed == found.first_seed + found.seeds_done + i
+        and Seed.of(outcome.seed) is some(seed)
+        and outcome == outcomes.of(traces.play(given, seed))
+    }
+  }
+
   var played = List<Outcome>()
-  (found, given) = look_up(owner, job.value.run_id) else return played
   for done in found.seeds_done..min(found.seeds_done + batch_size, found.seed_count) {
     if not tasks.yield_now() { fail error.unavailable("the batch was interrupted") }
     played.push(outcomes.of(traces.play(given, found.first_seed + done)))

@@ -2,7 +2,10 @@
 import format { Flat }
 import json { Json }
 import sql { Row }
+import ./negotiation { Negotiation, ends_as_shown }
+import ./roles { are_opposite }
 import ./script { Side }
+import ./timeline { Action }
 import ./traces { Trace }
 
 // A stall is a negotiation that timed out. `longest_us` is how long the longest one of any kind
@@ -27,7 +30,30 @@ pub fn Tally.plus(self, other: Tally) -> Tally {
 
 pub data Outcome is Json, Row { seed: Int, final_host: Side, tally: Flat<Tally> }
 
+spec fn closed_by(all: [Negotiation], action: Action) -> Int {
+  all.count(done => done.events.last() is some(last) and last.action.value == action)
+}
+
 pub fn of(trace: Trace) -> Outcome {
+  proved require are_opposite(trace.final_roles)
+  proved require every done in trace.negotiations { ends_as_shown(done) }
+  claim result.seed == trace.seed
+  claim (if result.final_host is :a { trace.final_roles.a } else { trace.final_roles.b }) is :host
+
+  // Each negotiation is counted once, by the event that closes it.
+  claim result.tally.value.swaps == closed_by(trace.negotiations, :agreed)
+  claim result.tally.value.rejections == closed_by(trace.negotiations, :heard_rejection)
+  claim result.tally.value.stalls == closed_by(trace.negotiations, :timed_out)
+
+  // A search for long negotiations misses none, and finds only those that are there.
+  claim every done in trace.negotiations {
+    done.ended_us - done.started_us <= result.tally.value.longest_us
+  }
+
+  claim result.tally.value.longest_us == 0 or any done in trace.negotiations {
+    done.ended_us - done.started_us == result.tally.value.longest_us
+  }
+
   all = trace.negotiations[..]
   Outcome {
     seed: trace.seed,

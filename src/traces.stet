@@ -48,6 +48,7 @@ spec fn last_agreed(script: Script, earlier: [Negotiation]) -> Roles {
 // Traces aren't stored, but played again when they're wanted. So a change to what this returns for
 // a script that's already valid would make old runs disagree with their traces.
 pub fn play(script: Script, seed: Seed) -> Trace uses nothing {
+  claim result.seed == seed
   claim every done in result.negotiations { keeps_to_windows(done.events, script.backoff) }
 
   // A collision leads to a back-off while there are retries left, and the peer waits just that
