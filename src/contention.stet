@@ -6,11 +6,13 @@ import ./protocol {
   retry_due_us,
 }
 import ./roles { Roles }
-import ./script { Script, Side }
+import ./script { Script, Side, latest_end_us, latest_start_us }
 import ./timeline { Event, Timeline, has_asked, is_open }
 
+pub type AskTime = Int where 0 <= it <= latest_start_us
+
 // What a peer brings to a negotiation: when it first wants to ask, and its source of delays.
-pub data Entrant { asks_at_us: Int?, rng: Rng }
+pub data Entrant { asks_at_us: AskTime?, rng: Rng }
 
 pub data Heard { by: Side, at_us: Int }
 
@@ -106,6 +108,7 @@ pub fn contend(
   deadline_us: Int,
   edit timeline: Timeline,
 ) -> Heard? {
+  proved require deadline_us <= latest_end_us
   proved require timeline.events.is_empty() and timeline.backoff == script.backoff
   claim timeline.backoff == old timeline.backoff and is_open(timeline.events)
   claim asks_as_wanted(timeline.events, :a, entrant_a)
@@ -188,6 +191,8 @@ pub fn contend(
 }
 
 fn Peer.collide(edit self, at_us: Int, roles: Roles, edit timeline: Timeline) {
+  proved require at_us <= latest_end_us
+
   if timeline.backoffs_by(@side) < timeline.backoff.max_retries {
     @request = :to_send(at_us + timeline.back_off(at_us, @side, roles, edit @rng))
   } else {

@@ -1,9 +1,9 @@
 // One negotiation, from its first request until it's agreed, rejected or timed out.
 import json { Json }
-import ./contention { Entrant, Heard }
+import ./contention { AskTime, Entrant, Heard }
 import ./protocol { keeps_to_handshake, keeps_to_roles, keeps_to_delays, meets_each_request }
 import ./roles { Roles, are_opposite }
-import ./script { Answer, Script, Side }
+import ./script { Answer, Script, Side, latest_end_us }
 import ./timeline { Action, Event, Timeline, has_asked, is_open, keeps_to_windows }
 
 pub type Ending = swapped | rejected | timed_out
@@ -104,6 +104,10 @@ pub fn negotiate(script: Script, a: Intent, b: Intent, agreed: Roles) -> Negotia
 
   claim if result is some(done) { starts_as_shown(done) and swaps_only_by_consent(done) }
 
+  claim if result is some(done) {
+    a.entrant.asks_at_us == some(done.started_us) or b.entrant.asks_at_us == some(done.started_us)
+  }
+
   claim (result is none) == (a.entrant.asks_at_us is none and b.entrant.asks_at_us is none)
   claim if result is some(done) {
     (has_asked(done.events, :a) or has_asked(done.events, :b))
@@ -143,7 +147,7 @@ fn earliest(x: Int?, y: Int?) -> Int? {
 }
 
 // A peer's timer starts when it first asks or a request first reaches it. In a tie, a's is first.
-fn first_timer(script: Script, a_asks_us: Int?, b_asks_us: Int?) -> Timer? {
+fn first_timer(script: Script, a_asks_us: AskTime?, b_asks_us: AskTime?) -> Timer? {
   a_starts_us = try earliest(a_asks_us, b_asks_us.map(at_us => at_us + script.b.link_delay_us))
   b_starts_us = try earliest(b_asks_us, a_asks_us.map(at_us => at_us + script.a.link_delay_us))
   of_a = Timer { peer: :a, ends_us: a_starts_us + script.a.timeout_us }
@@ -157,6 +161,8 @@ type Link { roles: Roles, deadline_us: Int, timeline: Timeline }
 
 // Plays out the answer to a request. Returns none if that isn't settled before the deadline.
 fn Link.handshake(edit self, script: Script, heard: Heard, answer: Answer) -> (Ending, Int)? {
+  proved require heard.at_us <= latest_end_us
+
   (answerer, asker) = (heard.by, heard.by.other())
   answered_us = heard.at_us + script.peer(answerer).answer_delay_us
   answer_arrives_us = answered_us + script.peer(answerer).link_delay_us

@@ -12,6 +12,12 @@ pub type Micros = Int where 0 <= it <= hour_us
 pub type PositiveMicros = Int where 1 <= it <= hour_us
 pub type Retries = Int where 0 <= it <= max_retries
 
+// These follow from the limits above, and show that no time or count in a trace overflows.
+pub const max_negotiations = 2 * max_asks
+pub const max_negotiation_us = hour_us
+pub const latest_start_us = hour_us + max_negotiations * max_negotiation_us
+pub const latest_end_us = latest_start_us + max_negotiation_us
+
 pub type Side = a | b
 pub Side is Json
 pub Side is sql.Row

@@ -1,13 +1,13 @@
 // Plays a whole script with one seed.
 import random
-import ./contention { Entrant }
+import ./contention { AskTime, Entrant }
 import ./negotiation {
   Intent, Negotiation, changes_only_by_swap, ends_as_shown, keeps_to_timeouts, starts_as_shown,
   swaps_only_by_consent,
 }
 import ./protocol { keeps_to_handshake, keeps_to_roles, keeps_to_delays, meets_each_request }
 import ./roles { Roles, are_opposite }
-import ./script { Script, Side }
+import ./script { Script, Side, latest_start_us, max_negotiation_us, max_negotiations }
 import ./timeline { has_asked, keeps_to_windows }
 
 // At most 15 digits, which JSON readers and spreadsheets keep exactly.
@@ -20,8 +20,10 @@ type Progress { side: Side, asks_made: Size = 0, answers_given: Size = 0 }
 
 // An ask that fell due while the link was busy is made as soon as it's free.
 fn Progress.intent(self, script: Script, seed: Seed, earlier: Size, free_us: Int) -> Intent {
+  proved require earlier <= max_negotiations and free_us <= latest_start_us
+
   peer = script.peer(@side)
-  asks_at_us = peer.asks_at_us.get(@asks_made).map(at_us => max(at_us, free_us))
+  asks_at_us = peer.asks_at_us.get(@asks_made).map(at_us => AskTime(max(at_us, free_us)))
 
   // Each peer has its own stream for each negotiation, so changing one part of a script doesn't
   // reshuffle the delays in the others.
@@ -30,6 +32,8 @@ fn Progress.intent(self, script: Script, seed: Seed, earlier: Size, free_us: Int
 }
 
 fn Progress.move_past(edit self, done: Negotiation) {
+  proved require @asks_made <= max_negotiations and @answers_given <= max_negotiations
+  claim @answers_given <= old @answers_given + 1
   claim @asks_made == old @asks_made + if has_asked(done.events, @side) { 1 } else { 0 }
 
   if done.has(@side, :asked) { @asks_made += 1 }
@@ -80,8 +84,9 @@ pub fn play(script: Script, seed: Seed) -> Trace uses nothing {
   claim every done in result.negotiations { are_opposite(done.roles_after) }
   claim are_opposite(result.final_roles)
 
-  // It always finishes, and each ask in the script is made in one negotiation.
+  // It always finishes, nothing overflows, and each ask in the script is made in one negotiation.
   claim terminates
+  claim never panics
   claim result.negotiations.count(done => has_asked(done.events, :a)) == script.a.asks_at_us.size
   claim result.negotiations.count(done => has_asked(done.events, :b)) == script.b.asks_at_us.size
 
@@ -95,6 +100,9 @@ pub fn play(script: Script, seed: Seed) -> Trace uses nothing {
     invariant b.side == :b and b.asks_made <= script.b.asks_at_us.size
     invariant a.asks_made == negotiations.count(done => has_asked(done.events, :a))
     invariant b.asks_made == negotiations.count(done => has_asked(done.events, :b))
+    invariant free_us <= (a.asks_made + b.asks_made + 1) * max_negotiation_us
+    invariant negotiations.size <= a.asks_made + b.asks_made
+    invariant a.answers_given <= negotiations.size and b.answers_given <= negotiations.size
 
     of_a = a.intent(script, seed, negotiations.size, free_us)
     of_b = b.intent(script, seed, negotiations.size, free_us)
