@@ -9,6 +9,7 @@ import server/access_test { Customer }
 import server/db { Schema }
 import server/scenarios { Reply, TestClient, anonymous, as_user, becomes_true, kill, start, wait }
 import server/test_db
+import server/two_worlds
 import ./helpers { clash }
 import ./negotiation { Negotiation }
 import ./outcomes { Outcome }
@@ -514,4 +515,50 @@ test "each route keeps engineers apart" {
   access_test.run(with_server, set_up_engineer, [
     :shared_input("GET /scripts/:id/traces/:seed", "seed"),  // A seed is nobody's.
   ])
+}
+
+// Saves a script and plays it to the end.
+fn do_work(engineer: TestClient, name: Str, given: Script, seed_count: Int) -> Reply {
+  started =
+    post_run(engineer, add_script(engineer, name, given), seed_count, first_seed: seed_count)
+  when_done(engineer, started.int_at("id"))
+}
+
+const searches: List<Text> = [
+  "/scripts?limit=1", "/runs?limit=1", "/runs?script_id=2",
+  "/runs/2/outcomes?stalled=true&order=longest", "/runs/2/outcomes.csv?longer_than_us=100",
+]
+
+test "no reply to anyone else depends on what's in an engineer's script or run" {
+  set_time_limit(5m)
+  two_worlds.run(with_server, worlds => {
+    (ann, bo) = (join("ann"), join("bo"))
+    _ = do_work(bo, "mine", clash, 2)
+    _ = worlds.secretly_either(
+      owner: ann,
+      outsiders: [bo, anonymous()],
+      () => do_work(ann, "mine", clash, 3),
+      () => do_work(ann, "secret", eventful(), 5),
+    )
+    worlds.also_get(searches)
+  })
+}
+
+// Ids are counted across the whole lab, so a new one shows how many have been made (NOTES.md).
+test "nobody else can tell that an engineer has a script or a run, but for a gap in new ids" {
+  set_time_limit(5m)
+  two_worlds.run(
+    with_server,
+    worlds => {
+      (ann, bo) = (join("ann"), join("bo"))
+      _ = do_work(bo, "mine", clash, 2)
+      _ = worlds.secretly(
+        owner: ann,
+        outsiders: [bo, anonymous()],
+        () => do_work(ann, "secret", eventful(), 5),
+      )
+      worlds.also_get(searches)
+    },
+    except: ["POST /scripts", "POST /scripts/:id/runs"],
+  )
 }
