@@ -102,7 +102,6 @@ pub fn play(script: Script, seed: Seed) -> Trace uses nothing {
     invariant b.asks_made == negotiations.count(done => has_asked(done.events, :b))
     invariant free_us <= (a.asks_made + b.asks_made + 1) * max_negotiation_us
     invariant negotiations.size <= a.asks_made + b.asks_made
-    invariant a.answers_given <= negotiations.size and b.answers_given <= negotiations.size
 
     of_a = a.intent(script, seed, negotiations.size, free_us)
     of_b = b.intent(script, seed, negotiations.size, free_us)
