@@ -1,7 +1,7 @@
 # Notes
 
 ## Open questions
-SPEC.md is a brief, so these were decided here. Each changes what a trace means.
+SPEC.md is a brief, so these were decided here. The first four change what a trace means.
 - **Which protocol?** SPEC.md names none. A swap takes three messages: request, accept and confirm.
   Each peer changes role as it sends its reply, so both hold one role while an accept is on the
   link. That isn't an agreed state. The new roles are agreed when the confirm arrives.
@@ -12,12 +12,17 @@ SPEC.md is a brief, so these were decided here. Each changes what a trace means.
   they search a run's outcomes.
 - **Do peers retry for ever?** No. A script says how often, so that a trace has a bounded size.
 - **Who may have an account?** Anyone who can reach the service. Nothing is shared between accounts.
+- **Is it a secret how busy the lab is?** It's taken not to be. Ids are counted across all accounts, so
+  the gaps in mine show how many scripts and runs others have made, though not whose or what they
+  are. Random ids would hide that, but would change the API.
 
 ## Rules that must always hold
 1. The same script and seed always give me the same trace.
 2. A peer's n-th back-off is within its window, which doubles with each collision, up to my cap.
+   A collision leads to one while the peer has retries left, and it waits just that long.
 3. When a negotiation times out, both peers go back to the roles that they last agreed on.
-4. The peers never agree to both be host, or to both be device.
+4. The peers never agree to both be host, or to both be device. They only agree to a swap after one
+   has accepted and the other has confirmed.
 5. A run counts each of my seeds exactly once, even if the server crashes, and what it lists and
    exports for a seed is what that seed's trace shows.
 6. No other engineer can see or change my scripts and runs.

@@ -73,20 +73,63 @@ All but the first row need the token. A list gives `items`, and a `next` to send
 | `GET /runs.csv` | A row for each run, with its totals |
 
 ## What's proved, and what's tested
-These are proved of the simulator, for every script and seed (`play` in src/traces.stet):
+### Proved
+These hold for every script and seed (`play` in src/traces.stet, with src/protocol.stet).
+
+Back-offs:
+- A request arrives one link delay after it's sent, unless a timeout comes first. If the peer's own
+  is unanswered, it backs off, or gives up if it has used its retries. Otherwise it hears it.
 - A peer's n-th back-off in a negotiation lies within the n-th window, which doubles up to the cap.
+- The peer asks again exactly when that delay ends, unless it has heard a request or the negotiation
+  has timed out by then. It never asks again in that negotiation at any other time.
+
+Roles:
+- A negotiation's first event is a request, and shows the roles that were last agreed. Later events
+  show the same roles, except that a peer switches its own as it accepts or confirms, and a timeout
+  restores both.
+- A swap is agreed only after one peer accepts a request that it heard, and the other confirms. Each
+  of those steps takes just as long as the script says.
 - A negotiation that times out or is rejected leaves both peers in the roles that they last agreed
   on, and one that's agreed exchanges them.
 - Every negotiation ends with one host and one device, and its last event shows those roles.
-- No negotiation outlasts the longer of the two timeouts, or times out before the shorter.
-- A simulation never loops for ever, and each peer asks in as many negotiations as it has asks.
 
-The compiler checks that the simulator reads nothing but the script and the seed, so they always
-give the same trace. A test pins one seed's delays, to notice if a later version changes them.
+Time:
+- A negotiation's events are in time order. It doesn't outlast the longer of the two timeouts, or
+  time out before the shorter.
+- A simulation never overflows, panics or loops for ever, and each peer asks in as many negotiations
+  as it has asks.
 
-The rest is only tested:
-- The time and order of events, and which answer is given, against a separate model on 5,000 scripts.
-- That the arithmetic doesn't overflow, which is also checked at run time.
-- That outcomes, totals and CSV files match the traces.
-- That a run counts each seed once, through crashes and lost replies.
-- That engineers can't reach each other's scripts and runs, and that quotas hold in a race.
+Runs (src/batches.stet and src/outcomes.stet):
+- Given a run and its script, a batch plays the run's next seeds in order, and each outcome comes
+  from its own seed's trace.
+- An outcome's swaps, rejections, stalls, longest negotiation and final host are those of that trace.
+
+The compiler also checks that the simulator reads nothing but the script and the seed, so within one
+build they always give the same trace.
+
+The proofs stop at those values. They don't cover loading a script or a run, saving an outcome, or
+writing JSON and CSV.
+
+### Checked at run time
+The database refuses a commit that would break one of these (src/run_rules.stet), and tests try each:
+- A run starts empty. Its totals and `seeds_done` move by just what the commit's new outcomes add,
+  and those are for exactly its next seeds. A batch that's refused is tried again, and its run stays
+  `running`.
+- An outcome is never changed, and is only deleted with its run.
+- A script is never changed, and nor are a run's script and range of seeds.
+
+Each check reads only what's new. So batches that were saved before these rules were added aren't
+checked, and nor is an operator's `truncate`.
+
+### Only tested
+- That a seed's trace stays the same from one version to the next. src/pinned.tests pins large seeds,
+  odd and large windows, and a digest of 5,000 scripts' traces and outcomes.
+- Which delay is drawn, which answer is given, when a peer first asks, exactly when a timer runs out,
+  and the order of events within a microsecond. They're compared on 10,000 scripts with a separate
+  model, which has its own random number generator.
+- An outcome's count of collisions.
+- That stored outcomes, searches and CSV files match the traces.
+- That a run finishes, through crashes and lost replies.
+- That engineers can't reach each other's scripts and runs, and that no reply depends on another's,
+  apart from the gaps in ids (NOTES.md). How long a reply takes isn't tested.
+- That quotas hold in a race.
