@@ -8,3 +8,7 @@ limits src/main.stet
   // One file says which rows a statement can reach. Plain SQL could reach any engineer's.
   only src/access may use server/tables
   nobody may use db.unchecked
+
+  // Deleting an account deletes its rows, so it needs the lock that src/access takes.
+  only src/access may use members.remove_account
+  nobody may use members.delete_account

@@ -2,8 +2,14 @@
 // the library adds the owner's condition, so a handler can't forget it.
 import sql
 import server/auth { Owner }
+import server/db { Tx }
+import server/http { SignedIn }
+import server/members
+import server/owned
 import server/row_ids { Id }
 import server/tables
+import server/verbs
+import ./database
 
 pub type Scripts {}
 
@@ -37,10 +43,47 @@ Outcomes is tables.OfParent {
   parent_column = "run_id"
 }
 
-pub fn scripts(owner: Owner) -> sql.Writable<Scripts> { Scripts.writable(owner) }
+// ## Reading
 
-pub fn runs(owner: Owner) -> sql.Writable<Runs> { Runs.writable(owner) }
+pub fn scripts(owner: Owner) -> sql.Rows<Scripts> { Scripts.readable(owner) }
 
-pub fn outcomes(owner: Owner, run_id: Id<Runs>) -> sql.Writable<Outcomes> {
-  Outcomes.under(Runs.as_parents(owner)).writable().under_parent(run_id)
+pub fn runs(owner: Owner) -> sql.Rows<Runs> { Runs.readable(owner) }
+
+pub fn outcomes(owner: Owner, run_id: Id<Runs>) -> sql.Rows<Outcomes> {
+  Outcomes.under(Runs.as_parents(owner)).writable().under_parent(run_id).read_only()
+}
+
+// ## Writing
+
+// An engineer whose lock this transaction holds. Every write needs one, and a route or a batch gets
+// it before it touches any row. So an engineer's writes take turns: they can't deadlock, and a
+// quota that one has checked still holds when it commits.
+pub check Locked { pub readonly owner: Owner }
+
+fn lock(edit tx: Tx, take owner: Owner) -> Locked {
+  tx.lock(owner)
+  Locked { owner }
+}
+
+pub Locked is verbs.Caller<Text> {
+  checks = []
+  fn admit(take by: SignedIn<Text>, _given: (), edit tx: Tx) -> Locked { lock(edit tx, by.owner()) }
+}
+
+pub Locked is owned.Worker<Owner> {
+  fn admit(take owner: Owner, _work: Str, edit tx: Tx) -> Locked { lock(edit tx, owner) }
+}
+
+pub fn Locked.scripts(self) -> sql.Writable<Scripts> { Scripts.writable(@owner) }
+
+pub fn Locked.runs(self) -> sql.Writable<Runs> { Runs.writable(@owner) }
+
+pub fn Locked.outcomes(self, run_id: Id<Runs>) -> sql.Writable<Outcomes> {
+  Outcomes.under(Runs.as_parents(@owner)).writable().under_parent(run_id)
+}
+
+// Their rows and their jobs are deleted with it.
+pub fn delete_account(edit tx: Tx, engineer: SignedIn<Text>) {
+  _ = lock(edit tx, engineer.owner())
+  members.remove_account(edit tx, engineer.id, members.as_self(), database.accounts)
 }

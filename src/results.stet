@@ -15,7 +15,7 @@ pub fn add_routes(edit router: http.Router<Text>) { router.query("GET /runs/:id/
 pub data Search is http.Query { stalled: Bool? = none, longer_than_us: Int? = none }
 
 pub fn matching(owner: Owner, id: Id<Runs>, search: Search) -> sql.Rows<Outcomes> {
-  var rows = access.outcomes(owner, id).read_only()
+  var rows = access.outcomes(owner, id)
   if search.stalled is some(is_stalled) { rows = rows.where("(stalls > 0) = {is_stalled}") }
   if search.longer_than_us is some(limit_us) { rows = rows.where("longest_us > {limit_us}") }
   rows

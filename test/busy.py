@@ -3,13 +3,19 @@
 
 A scene can't show these races, since its statements take no time.
 """
+import csv
+import io
+import json
 import pathlib
+import random
 import sys
+from concurrent.futures import ThreadPoolExecutor
 
 from lab import PASSWORD, is_up, join, start_server, wait_until
 
 PEER = {"asks_at_us": [0], "link_delay_us": 10, "timeout_us": 200}
 BACKOFF = {"first_window_us": 16, "max_window_us": 256}
+SCRIPT = {"a": PEER, "b": PEER, "backoff": BACKOFF}
 LOG = pathlib.Path("server.log")
 
 
@@ -40,11 +46,94 @@ def check_deleting_scripts():
     assert ann.call("GET", "/runs")["items"] == []
 
 
+def check_racing_for_the_quota():
+    bo = join("bo")
+    script = keep_busy(bo)
+    with ThreadPoolExecutor(32) as pool:
+        replies = pool.map(lambda _: bo.reply_to("POST", f"{script}/runs", {"seed_count": 100}), range(1020))
+        statuses = [status for status, _ in replies]
+
+    # Three of the 1,000 places were taken already.
+    counts = {status: statuses.count(status) for status in set(statuses)}
+    assert counts == {202: 997, 409: 23}, counts
+    leave(bo)
+
+
+def make_random_changes(engineer, rng, scripts, runs, count):
+    """Other threads share the two lists, so a path in them may have just been deleted."""
+    for _ in range(count):
+        kind = rng.choices(["add script", "start run", "delete run", "delete script"], [2, 5, 2, 1])[0]
+        if kind == "add script":
+            scripts.append(engineer.add_script(PEER, BACKOFF))
+        elif kind == "start run":
+            body = {"seed_count": rng.choice([1, 500, 2001])}
+            status, text = engineer.reply_to("POST", f"{rng.choice(scripts[-3:])}/runs", body)
+            assert status in (202, 404), text
+            if status == 202:
+                runs.append(f"/runs/{json.loads(text)['id']}")
+        else:
+            paths = runs if kind == "delete run" else scripts
+            status, text = engineer.reply_to("DELETE", rng.choice(paths[-3:]))
+            assert status in (204, 404), text
+
+
+def check_any_changes_at_once():
+    engineers = [join("cy"), join("di")]
+    with ThreadPoolExecutor(8) as pool:
+        work = []
+        for engineer in engineers:
+            scripts = [engineer.add_script(PEER, BACKOFF)]
+            runs = [engineer.start_run(scripts[0], 2001)]
+            for _ in range(4):
+                work.append(pool.submit(make_random_changes, engineer, random.Random(len(work)), scripts, runs, 60))
+        for each in work:
+            each.result()
+
+    # Whichever runs are left are played to the end.
+    for engineer in engineers:
+        for row in csv.DictReader(io.StringIO(engineer.send("GET", "/runs.csv"))):
+            run = f"/runs/{row['run_id']}"
+            engineer.when_done(run)
+            assert len(engineer.send("GET", f"{run}/outcomes.csv").splitlines()) == 1 + int(row["seed_count"])
+
+
+def check_leaving_among_other_changes():
+    def keep_changing(engineer):
+        while True:
+            status, text = engineer.reply_to("POST", "/scripts", {"name": "mine", "script": SCRIPT})
+            if status == 201:
+                script = f"/scripts/{json.loads(text)['id']}"
+                status, text = engineer.reply_to("POST", f"{script}/runs", {"seed_count": 1000})
+            if status == 202:
+                status, text = engineer.reply_to("DELETE", script)
+            if status != 204:
+                assert status == 401, (status, text)
+                return
+
+    for n in range(10):
+        engineer = join(f"hasty{n}")
+        keep_busy(engineer)
+        with ThreadPoolExecutor(4) as pool:
+            work = [pool.submit(keep_changing, engineer) for _ in range(4)]
+            try:
+                leave(engineer)
+            finally:
+                engineer.reply_to("POST", "/logout")  # This stops the threads even if leaving failed.
+            for each in work:
+                each.result()
+
+
 with LOG.open("w") as log:
     server = start_server(log)
 try:
     wait_until("the server is up", is_up)
-    for check in [check_leaving, check_deleting_scripts]:
+    for check in [
+        check_leaving,
+        check_deleting_scripts,
+        check_racing_for_the_quota,
+        check_any_changes_at_once,
+        check_leaving_among_other_changes,
+    ]:
         check()
 
         # A request may get past a deadlock by trying again, but only after a second has been lost.
