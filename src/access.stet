@@ -56,8 +56,8 @@ pub fn outcomes(owner: Owner, run_id: Id<Runs>) -> sql.Rows<Outcomes> {
 // ## Writing
 
 // An engineer whose lock this transaction holds. Every write needs one, and a route or a batch gets
-// it before it touches any row. So an engineer's writes take turns: they can't deadlock, and a
-// quota that one has checked still holds when it commits.
+// it before it touches any of their scripts, runs or jobs. So an engineer's writes take turns, and
+// a quota that one has checked still holds when it commits.
 pub check Locked { pub readonly owner: Owner }
 
 fn lock(edit tx: Tx, take owner: Owner) -> Locked {
@@ -84,6 +84,9 @@ pub fn Locked.outcomes(self, run_id: Id<Runs>) -> sql.Writable<Outcomes> {
 
 // Their rows and their jobs are deleted with it.
 pub fn delete_account(edit tx: Tx, engineer: SignedIn<Text>) {
+  // This locks the account's row. The library has every request take that before the engineer's
+  // lock, so the order has to be the same here.
+  members.end_sessions(edit tx, engineer.id, members.as_self(), database.accounts)
   _ = lock(edit tx, engineer.owner())
   members.remove_account(edit tx, engineer.id, members.as_self(), database.accounts)
 }

@@ -1,8 +1,11 @@
 // Engineers' accounts: joining, logging in and out, and leaving.
+import error
 import server/account
+import server/db
 import server/http { Anyone, NoLimit, Request, Response, SignedIn }
 import server/members
 import server/verbs { Verbs }
+import ./access
 import ./database { accounts }
 
 pub fn add_routes(edit router: http.Router<Text>) {
@@ -30,7 +33,9 @@ fn log_out(engineer: SignedIn<Text>, request: Request) -> Response {
 }
 
 // This deletes all of their work, so a stolen token alone isn't enough.
-fn leave(engineer: SignedIn<Text>, request: Request) -> Response {
+fn leave(engineer: SignedIn<Text>, request: Request) {
   password = account.password_if_sent(request)
-  members.delete_account(request, engineer, password, accounts, password_grace: 0s)
+    else fail error.forbidden("the password is wrong", code: "bad_password")
+  members.confirm_password(request, engineer, password, accounts)
+  db.transaction(tx => access.delete_account(edit tx, engineer))
 }

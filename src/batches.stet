@@ -10,7 +10,7 @@ import server/db { Tx }
 import server/jobs
 import server/jobs_sql
 import server/row_ids { Id }
-import ./access { Runs }
+import ./access { Locked, Runs }
 import ./outcomes { Outcome }
 import ./run { Run }
 import ./script { Script }
@@ -29,8 +29,8 @@ Batches is jobs_sql.Queue<Owner> {
   Value = NextBatch
 }
 
-pub fn queue_next(edit tx: Tx, owner: Owner, run_id: Id<Runs>) {
-  Batches {}.add(edit tx, owner, NextBatch { run_id })
+pub fn queue_next(edit tx: Tx, engineer: Locked, run_id: Id<Runs>) {
+  Batches {}.add(edit tx, engineer.owner, NextBatch { run_id })
 }
 
 pub fn work() {
@@ -49,8 +49,9 @@ fn look_up(owner: Owner, run_id: Id<Runs>) -> (Run, Script)? {
   })
 }
 
-fn play(owner: Owner, job: jobs.Job<NextBatch>) -> List<Outcome> {
-  (found, given) = look_up(owner, job.value.run_id) else return []
+// The queue gives this and `save` the same type, but no lock is held while a batch is played.
+fn play(engineer: Locked, job: jobs.Job<NextBatch>) -> List<Outcome> {
+  (found, given) = look_up(engineer.owner, job.value.run_id) else return []
   play_next_seeds(found, given)
 }
 
@@ -78,11 +79,11 @@ fn play_next_seeds(found: Run, given: Script) -> List<Outcome> {
   played
 }
 
-fn save(owner: Owner, edit tx: Tx, batch: NextBatch, played: List<Outcome>) {
-  before = tx.find<Run>(access.runs(owner), batch.run_id) else return
+fn save(engineer: Locked, edit tx: Tx, batch: NextBatch, played: List<Outcome>) {
+  before = tx.find<Run>(engineer.runs(), batch.run_id) else return
   var after = copy before
   for outcome in played { after.add(outcome) }
-  _ = tx.insert_all(access.outcomes(owner, batch.run_id), played)
-  tx.save(access.runs(owner), before, after)
-  if after.status() is :running { queue_next(edit tx, owner, batch.run_id) }
+  _ = tx.insert_all(engineer.outcomes(batch.run_id), played)
+  tx.save(engineer.runs(), before, after)
+  if after.status() is :running { queue_next(edit tx, engineer, batch.run_id) }
 }

@@ -71,5 +71,10 @@ pub Migrations is db.Schema {
     run_rules.keeps_its_seeds.ignorable(),
     run_rules.adds_up.ignorable(),
     run_rules.counts_its_outcomes.ignorable(),
+
+    // A run is deleted with its script, and that with its account. This key made a batch wait for
+    // the account's row while it held the engineer's lock, which is the wrong order (access.stet).
+    db.step("drop_run_member_key", "alter table run drop constraint run_member_id_fkey")
+      .ignorable(),
   ]
 }

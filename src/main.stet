@@ -40,9 +40,9 @@ fn main() {
   // Check the settings first, since a migration can't be undone.
   http_config.validate(host)
 
-  // Transactions behave as if they ran one at a time, across all copies of the server. So a quota
-  // that a handler has checked still holds when it commits.
-  var opened = db.open_from_settings(db.all_serializable())
+  // An engineer's writes take turns by a lock (`access.Locked`), across all copies of the server.
+  // At this level, each one sees what was saved while it waited.
+  var opened = db.open_from_settings(db.all_read_committed())
   opened.migrate<database.Migrations>()
 
   cores.each(config.core_count(port), _ => {

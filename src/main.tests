@@ -64,7 +64,9 @@ test "leaving takes the password" {
   with_server(() => {
     ann = join("ann")
     expect leave(ann, "bo").status() == 403
+    expect ann.delete("/me").status() == 403
     expect leave(ann, "ann").status() == 204
+    expect ann.get("/scripts").status() == 401
     expect anonymous().post("/login", login_of("ann")).status() == 401
   })
 }

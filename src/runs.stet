@@ -10,7 +10,7 @@ import server/owned
 import server/row
 import server/row_ids { Id }
 import server/verbs { Verbs }
-import ./access { Runs, Scripts }
+import ./access { Locked, Runs, Scripts }
 import ./batches
 import ./run { Run, Status }
 import ./scripts
@@ -40,27 +40,26 @@ type SeedCount = Int where 1 <= it <= max_seeds_per_run
 
 data NewRun is Json { first_seed: Seed = 0, seed_count: SeedCount }
 
-fn start(engineer: SignedIn<Text>, edit tx: Tx, id: Id<Scripts>, new: NewRun) -> Accepted<RunView> {
+fn start(engineer: Locked, edit tx: Tx, id: Id<Scripts>, new: NewRun) -> Accepted<RunView> {
   last_seed = Seed.of(new.first_seed + new.seed_count - 1)
   _ = error.check_field("seed_count", last_seed, "goes past the largest seed")
-  owner = engineer.owner()
-  saved = scripts.find(edit tx, owner, id)
-  check_quota(edit tx, owner, new.seed_count)
+  saved = scripts.find(edit tx, engineer.owner, id)
+  check_quota(edit tx, engineer, new.seed_count)
   started = row.required(tx.execute_one<Run>("""
-    insert into {access.runs(owner)} (script_id, first_seed, seed_count)
+    insert into {engineer.runs()} (script_id, first_seed, seed_count)
     values ({saved.id}, {new.first_seed}, {new.seed_count}) returning *
     """))
 
-  batches.queue_next(edit tx, owner, started.id)
+  batches.queue_next(edit tx, engineer, started.id)
   Accepted(view_of(started))
 }
 
 data Usage is Row { runs: Int, seeds: Int }
 
-fn check_quota(edit tx: Tx, owner: Owner, new_seeds: SeedCount) {
+fn check_quota(edit tx: Tx, engineer: Locked, new_seeds: SeedCount) {
   used = row.required(
     tx.one<Usage>(
-      "select count(*) as runs, coalesce(sum(seed_count), 0) as seeds from {access.runs(owner)}"
+      "select count(*) as runs, coalesce(sum(seed_count), 0) as seeds from {engineer.runs()}"
     )
   )
 
@@ -86,6 +85,6 @@ fn show(engineer: SignedIn<Text>, edit tx: Tx, id: Id<Runs>) -> RunView {
 }
 
 // This also stops a run that isn't done, since its job then finds nothing to play.
-fn delete(engineer: SignedIn<Text>, edit tx: Tx, id: Id<Runs>) {
-  tx.must_change("delete from {access.runs(engineer.owner())} where id = {id}")
+fn delete(engineer: Locked, edit tx: Tx, id: Id<Runs>) {
+  tx.must_change("delete from {engineer.runs()} where id = {id}")
 }

@@ -9,7 +9,7 @@ import server/owned
 import server/row
 import server/row_ids { Id }
 import server/verbs { Verbs }
-import ./access { Scripts }
+import ./access { Locked, Scripts }
 import ./negotiation { Negotiation }
 import ./outcomes { Outcome }
 import ./script { Script }
@@ -40,8 +40,8 @@ pub fn find(edit tx: Tx, owner: Owner, id: Id<Scripts>) -> SavedScript {
   error.found(tx.find<SavedScript>(access.scripts(owner), id))
 }
 
-fn add(engineer: SignedIn<Text>, edit tx: Tx, new: NewScript) -> Created<SavedScript> {
-  scripts = access.scripts(engineer.owner())
+fn add(engineer: Locked, edit tx: Tx, new: NewScript) -> Created<SavedScript> {
+  scripts = engineer.scripts()
   if row.required(tx.one<Int>("select count(*) from {scripts}")) >= max_scripts_per_engineer {
     fail error.conflict(
       "You can keep {max_scripts_per_engineer} scripts. Delete one first.",
@@ -65,8 +65,8 @@ fn show(engineer: SignedIn<Text>, edit tx: Tx, id: Id<Scripts>) -> SavedScript {
   find(edit tx, engineer.owner(), id)
 }
 
-fn delete(engineer: SignedIn<Text>, edit tx: Tx, id: Id<Scripts>) {
-  tx.must_change("delete from {access.scripts(engineer.owner())} where id = {id}")
+fn delete(engineer: Locked, edit tx: Tx, id: Id<Scripts>) {
+  tx.must_change("delete from {engineer.scripts()} where id = {id}")
 }
 
 data TraceView is Json { script_name: Text, outcome: Outcome, negotiations: List<Negotiation> }

@@ -141,4 +141,4 @@ try:
 finally:
     server.terminate()
     server.wait()
-    sys.stderr.writelines(line for line in LOG.open() if " audit: " not in line)
+    sys.stderr.writelines(line for line in LOG.open() if " audit: " not in line and not line.endswith("ms\n"))
