@@ -1,5 +1,5 @@
 #!/usr/bin/env python3
-"""Runs the built server on a real database: the largest run, a crash, and the largest trace."""
+"""Runs the built server on a real database: the largest run, a crash, and the largest traces."""
 import csv
 import io
 
@@ -18,14 +18,32 @@ def check_largest_run(ann, script, run):
     assert ann.call("GET", f"{script}/traces/{longest['seed']}")["outcome"] == longest
 
 
-def check_largest_trace(ann):
+def add_largest_script(engineer):
     # With a window of 1 there's no choice of delay, so every retry collides.
     peer = {"asks_at_us": [0] * 100, "link_delay_us": 1, "timeout_us": 3_600_000_000}
-    script = ann.add_script(peer, {"first_window_us": 1, "max_window_us": 1, "max_retries": 100})
+    return engineer.add_script(peer, {"first_window_us": 1, "max_window_us": 1, "max_retries": 100})
+
+
+def check_largest_trace(ann):
+    script = add_largest_script(ann)
     run = ann.start_run(script, 500)
     trace = ann.call("GET", f"{script}/traces/0")
     assert sum(len(each["events"]) for each in trace["negotiations"]) == 100 * 405
     assert ann.when_done(run)["collisions"] == 500 * 100 * 101
+
+
+def check_small_run_beside_costly_ones(ann, script):
+    others = [join("bo"), join("cy")]
+    costly = [(other, other.start_run(add_largest_script(other), 100_000)) for other in others]
+
+    def costly_seeds_done():
+        return sum(other.call("GET", run)["seeds_done"] for other, run in costly)
+
+    # Their progress measures her wait, whatever the machine's speed. 2,500 seeds take about 5 s.
+    before = costly_seeds_done()
+    ann.when_done(ann.start_run(script, 10_000))
+    waited_for = costly_seeds_done() - before
+    assert waited_for < 2500, f"a small run waited for {waited_for} of the costliest seeds"
 
 
 server = start_server()
@@ -44,6 +62,7 @@ try:
 
     check_largest_run(ann, script, run)
     check_largest_trace(ann)
+    check_small_run_beside_costly_ones(ann, script)
 finally:
     server.terminate()
     server.wait()
