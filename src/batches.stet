@@ -19,6 +19,10 @@ import ./traces { Seed }
 
 pub const batch_size = 500
 
+// Engineers take turns by the batch, so this bounds how long one keeps the others waiting. It's
+// some tens of milliseconds of work.
+const batch_events = 500_000
+
 data NextBatch { run_id: Id<Runs> }
 NextBatch is Json { is_saved = true }
 
@@ -55,11 +59,23 @@ fn play(engineer: Locked, job: jobs.Job<NextBatch>) -> List<Outcome> {
   play_next_seeds(found, given)
 }
 
+// How many events there are in the traces of the run's next `count` seeds.
+spec fn events_ahead(found: Run, given: Script, count: Int) -> Int {
+  if count <= 0 { return 0 }
+  seed = Seed.of(found.first_seed + found.seeds_done + count - 1) else return 0
+  events_ahead(found, given, count - 1) + traces.play(given, seed).event_count()
+}
+
 fn play_next_seeds(found: Run, given: Script) -> List<Outcome> {
-  // It's a full batch, or else all that's left.
+  // It's a full batch or all that's left, unless it has used up its events first.
   claim if succeeds and found.seeds_done <= found.seed_count {
-    result.size == min(batch_size, found.seed_count - found.seeds_done)
+    most = min(batch_size, found.seed_count - found.seeds_done)
+    result.size == most
+      or (result.size < most and events_ahead(found, given, result.size) >= batch_events)
   }
+
+  // Whatever the script, no seed is begun once they're used up.
+  claim if succeeds { events_ahead(found, given, result.size - 1) < batch_events }
 
   // Each outcome is that of its own seed's trace, and they go on from where the run had got to.
   claim if succeeds {

@@ -15,6 +15,8 @@ pub type Seed = Int where 0 <= it <= 999_999_999_999_999
 
 pub data Trace { seed: Seed, negotiations: List<Negotiation>, final_roles: Roles }
 
+pub fn Trace.event_count(self) -> Int { @negotiations.sum(done => done.events.size) }
+
 // How far a peer has got through its script.
 type Progress { side: Side, asks_made: Size = 0, answers_given: Size = 0 }
 
