@@ -29,6 +29,10 @@ test "an ask that falls due during a negotiation waits for it to end" {
   expect trace.final_roles == a_is_host
 }
 
+test "a trace's events are counted across its negotiations" {
+  expect play(asking([0], [500]), 0).event_count() == 10
+}
+
 test "one swap satisfies both of two asks that collide" {
   trace = play(asking([0], [0]), each(0..50))
   expect trace.negotiations.size == 1 and trace.final_roles == b_is_host
