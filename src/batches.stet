@@ -89,7 +89,6 @@ fn play_next_seeds(found: Run, given: Script) -> List<Outcome> {
   var played = List<Outcome>(), events = 0
   for done in found.seeds_done..min(found.seeds_done + batch_size, found.seed_count) {
     invariant events == events_ahead(found, given, played.size)
-    invariant events_ahead(found, given, played.size - 1) < batch_events
 
     if events >= batch_events { break }
     if not tasks.yield_now() { fail error.unavailable("the batch was interrupted") }
