@@ -12,6 +12,13 @@ SPEC.md is a brief, so these were decided here. The first four change what a tra
   they search a run's outcomes.
 - **Do peers retry for ever?** No. A script says how often, so that a trace has a bounded size.
 - **Who may have an account?** Anyone who can reach the service. Nothing is shared between accounts.
+  The quotas are for each account, so they don't protect the disk from a stranger: one address can
+  open 600 accounts an hour, and each can store about 200 MB. Replies that are kept for a day under
+  an `idempotency-key`, at up to 9 KB each, count toward no quota. If strangers can reach the lab,
+  it needs invitations and a rate limit.
+- **Should a long seed be exported as text?** It's exported as a plain number, which suits programs.
+  Excel shows a number of 12 or more digits as 1.23457E+11, and saves a CSV file that way. A ' in
+  front would prevent that, but programs would then have to remove it.
 - **Is it a secret how busy the lab is?** It's taken not to be. Ids are counted across all accounts, so
   the gaps in mine show how many scripts and runs others have made, though not whose or what they
   are. Random ids would hide that, but would change the API.
@@ -39,9 +46,12 @@ SPEC.md is a brief, so these were decided here. The first four change what a tra
 - A collision counts once, though both peers see it. `stalls` counts negotiations, and
   `stalled_seeds` counts the seeds that had any. `longest_us` includes stalls.
 - A script can't be edited. Save a new one, which may have the same name.
-- A seed is from 0 to 999,999,999,999,999, so that JSON readers and spreadsheets keep it exactly.
+- A seed is from 0 to 999,999,999,999,999, so that JSON readers and spreadsheets read it exactly.
 - A run has at most 100,000 seeds. An engineer can keep 1,000 scripts and 1,000 runs, with
   2,000,000 seeds in all, and gets 409 past that.
+- Engineers take turns to have a batch of seeds played, and a costly script gets smaller batches.
+- An engineer's changes are made one at a time, so a large deletion holds up their others, and their
+  runs, for a few seconds.
 - Until a run is done, its totals and outcomes cover the seeds so far, and exporting its outcomes
   gets 409.
 - Someone else's script or run gets 404.

@@ -102,6 +102,8 @@ Time:
 Runs (src/batches.stet and src/outcomes.stet):
 - Given a run and its script, a batch plays the run's next seeds in order, and each outcome comes
   from its own seed's trace.
+- A batch has at most 500 seeds, and begins no more once it has played 500,000 events. Counting a
+  trace's events is only tested.
 - An outcome's swaps, rejections, stalls, longest negotiation and final host are those of that trace.
 
 The compiler also checks that the simulator reads nothing but the script and the seed, so within one
@@ -132,4 +134,7 @@ checked, and nor is an operator's `truncate`.
 - That a run finishes, through crashes and lost replies.
 - That engineers can't reach each other's scripts and runs, and that no reply depends on another's,
   apart from the gaps in ids (NOTES.md). How long a reply takes isn't tested.
-- That quotas hold in a race.
+- That quotas hold in a race, and that an engineer can add and delete scripts and runs, or leave,
+  while their runs are being played. The compiler checks that each such write takes the engineer's
+  lock (src/access.stet), and test/busy.py checks that they don't deadlock.
+- That a small run isn't held up for long by other engineers' costly ones.

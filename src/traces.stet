@@ -10,7 +10,7 @@ import ./roles { Roles, are_opposite }
 import ./script { Script, Side, latest_start_us, max_negotiation_us, max_negotiations }
 import ./timeline { has_asked, keeps_to_windows }
 
-// At most 15 digits, which JSON readers and spreadsheets keep exactly.
+// At most 15 digits, which JSON readers and spreadsheets read exactly.
 pub type Seed = Int where 0 <= it <= 999_999_999_999_999
 
 pub data Trace { seed: Seed, negotiations: List<Negotiation>, final_roles: Roles }
