@@ -1,27 +1,7 @@
 # Notes
 
 ## Open questions
-SPEC.md is a brief, so these were decided here. The first four change what a trace means.
-- **Which protocol?** SPEC.md names none. A swap takes three messages: request, accept and confirm.
-  Each peer changes role as it sends its reply, so both hold one role while an accept is on the
-  link. That isn't an agreed state. The new roles are agreed when the confirm arrives.
-- **How does the other peer learn of a timeout?** Whichever timer runs out first resets the link at
-  once, for both peers, and drops what's in flight. A reset that had to travel couldn't promise
-  that both go back.
-- **What's a stall?** A negotiation that timed out. What "ran long" is for the engineer to say, when
-  they search a run's outcomes.
-- **Do peers retry for ever?** No. A script says how often, so that a trace has a bounded size.
-- **Who may have an account?** Anyone who can reach the service. Nothing is shared between accounts.
-  The quotas are for each account, so they don't protect the disk from a stranger: one address can
-  open 600 accounts an hour, and each can store about 200 MB. Replies that are kept for a day under
-  an `idempotency-key`, at up to 9 KB each, count toward no quota. If strangers can reach the lab,
-  it needs invitations and a rate limit.
-- **Should a long seed be exported as text?** It's exported as a plain number, which suits programs.
-  Excel shows a number of 12 or more digits as 1.23457E+11, and saves a CSV file that way. A ' in
-  front would prevent that, but programs would then have to remove it.
-- **Is it a secret how busy the lab is?** It's taken not to be. Ids are counted across all accounts, so
-  the gaps in mine show how many scripts and runs others have made, though not whose or what they
-  are. Random ids would hide that, but would change the API.
+None.
 
 ## Rules that must always hold
 1. The same script and seed always give me the same trace.
@@ -31,10 +11,26 @@ SPEC.md is a brief, so these were decided here. The first four change what a tra
 4. The peers never agree to both be host, or to both be device. They only agree to a swap after one
    has accepted and the other has confirmed.
 5. A run counts each of my seeds exactly once, even if the server crashes, and what it lists and
-   exports for a seed is what that seed's trace shows.
+   exports for a seed is what that seed's trace shows. A run from before rollbacks were counted
+   never claims a number of them, even for the seeds that it plays now.
 6. No other engineer can see or change my scripts and runs.
+7. A negotiation that loses a message always times out, so both peers go back to the roles that they
+   last agreed on.
+8. A message that arrives takes from its link delay to that plus its jitter, and never overtakes an
+   earlier one from the same peer.
+9. A script with no jitter or loss gives exactly the negotiations that it always has, for every seed.
+10. Jitter and loss never change which back-off delays a seed draws: a peer's n-th delay in the k-th
+    negotiation stays the same.
 
 ## Other rules
+### The protocol
+- A swap takes three messages: request, accept and confirm. Each peer changes role as it sends its
+  reply, so both hold one role while an accept is on the link. That isn't an agreed state. The new
+  roles are agreed when the confirm arrives.
+- Whichever timer runs out first resets the link at once, for both peers, and drops what's in flight.
+- A stall is a negotiation that timed out. What "ran long" is for the engineer to say, when they
+  search a run's outcomes.
+- Peers don't retry for ever. A script says how often, so that a trace has a bounded size.
 - An ask that falls due while the peer is already in a negotiation waits for that to end.
 - Two asks that collide make one negotiation, which uses up both. The peer that hears the winning
   request answers as its script says, so it may reject a swap that it had asked for itself.
@@ -43,8 +39,32 @@ SPEC.md is a brief, so these were decided here. The first four change what a tra
 - Collisions don't restart a timer, and both timers run until the negotiation ends. Peers that have
   given up wait for the timeout, so that's a stall.
 - Within one microsecond, a timeout comes first, then arrivals, then sends, and a goes before b.
-- A collision counts once, though both peers see it. `stalls` counts negotiations, and
-  `stalled_seeds` counts the seeds that had any. `longest_us` includes stalls.
+
+### Jitter and loss
+- Each draw comes from the seed, and is uniform and independent of the others.
+- An ask's jitter is drawn once, even if it has to wait. Asks are made in the listed order, so one
+  that falls due before an earlier one waits for it, and still shows its own `due_us`.
+- A message that would overtake the peer's earlier one arrives just after it, in the same
+  microsecond. One that was lost, or that a timeout dropped, holds up no other.
+- A lost message isn't sent again, and its sender doesn't know. A lost request stays unanswered, and
+  doesn't start the other peer's timer. A peer switches role as it sends a lost accept or confirm.
+
+### Counts
+- A collision counts once. If the peers see different numbers, the negotiation counts the larger.
+- `stalls` counts negotiations, and `stalled_seeds` counts the seeds that had any. `longest_us`
+  includes stalls.
+- `lost_messages` counts the events marked lost, and not the messages that a timeout dropped.
+- `rollbacks` counts the stalls in which a peer had already switched role, once even if both had.
+- A run from before those two were counted shows `lost_messages` 0 and `rollbacks` null, or an empty
+  cell in CSV, and filtering it by `rolled_back` gets 409. Its seeds' traces do count rollbacks.
+
+### The service
+- The lab is for a private network. Anyone who can reach it may have an account, and nothing is
+  shared between accounts. Quotas are for each account, and replies that are kept under an
+  `idempotency-key` count toward none.
+- How busy the lab is isn't a secret. Ids are counted across all accounts, so the gaps in mine show
+  how many scripts and runs others have made, though not whose or what they are.
+- A seed is exported as a plain number, though Excel rounds one of 12 or more digits.
 - A script can't be edited. Save a new one, which may have the same name.
 - A seed is from 0 to 999,999,999,999,999, so that JSON readers and spreadsheets read it exactly.
 - A run has at most 100,000 seeds. An engineer can keep 1,000 scripts and 1,000 runs, with

@@ -5,6 +5,9 @@ device. Submit a script for the two peers, run it over thousands of seeds, study
 stalled or ran long, and export the runs as CSV.
 
 ## Running it
+The lab is for a private network. Anyone who can reach it can open accounts, and enough of those can
+fill its disk, so don't put it on the internet.
+
 Build it with `stet build`, and give it a Postgres database, version 14 or later:
 
     DATABASE_URL=postgres://lab@localhost/lab tmp/main
