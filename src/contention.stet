@@ -11,8 +11,12 @@ import ./timeline { Event, Timeline, has_asked, is_open }
 
 pub type AskTime = Int where 0 <= it <= latest_start_us
 
-// What a peer brings to a negotiation: when it first wants to ask, and its source of delays.
-pub data Entrant { asks_at_us: AskTime?, rng: Rng }
+// What a peer brings to a negotiation.
+pub data Entrant {
+  asks_at_us: AskTime?,  // When it first wants to ask.
+  due_us: Int? = none,   // When that ask fell due, if it has ask jitter.
+  rng: Rng,              // Its source of back-off delays.
+}
 
 pub data Heard { by: Side, at_us: Int }
 
@@ -177,7 +181,8 @@ pub fn contend(
     edit peer = if side is :a { a } else { b }
     if turn.move is :send {
       peer.request = :unanswered
-      timeline.add(at_us, side, :asked, roles)
+      entrant = if side is :a { entrant_a } else { entrant_b }
+      timeline.ask(at_us, side, roles, entrant.due_us)
       edit receiver = if side is :a { b } else { a }
       receiver.arrivals.push_back(at_us + script.peer(side).link_delay_us)
     } else if peer.request is :unanswered {

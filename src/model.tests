@@ -19,6 +19,7 @@ data Port {
   script: PeerScript,
   role: Role,
   agreed_role: Role,
+  asks_due: List<Int>,
   asks: Int = 0,
   answers: Int = 0,
   state: State = :idle,
@@ -103,10 +104,11 @@ fn Model.receive_request(edit self, p: Int) {
 
 fn Model.act(edit self, p: Int) {
   match copy @ports[p].state {
-    :idle => if @ports[p].script.asks_at_us.get(@ports[p].asks) is some(due) and due <= @now {
+    :idle => if @ports[p].asks_due.get(@ports[p].asks) is some(due) and due <= @now {
       @ports[p].asks += 1
       @start_timer(p)
       @send(p, :request, :asked)
+      if @ports[p].script.ask_jitter_us > 0 { @events[@events.size - 1].due_us = due }
     }
     :retrying_at(due) => if due == @now { @send(p, :request, :asked) }
     :replying_at(due, :accept) => if due == @now { @send(p, :accept, :accepted) }
@@ -139,7 +141,12 @@ fn modeled(given: Script, seed: Int) -> List<Event> {
   ports = List.filled_by(2, p => {
     role: Role = if Side.all[p] == given.first_host { :host } else { :device }
     peer = if p == 0 { given.a } else { given.b }
-    Port { script: peer, role, agreed_role: role, dice: Dice(seed, p) }
+    asks_due = List.filled_by(peer.asks_at_us.size, nth => {
+      var dice = Dice(seed, 1000 + 2 * nth + p)
+      peer.asks_at_us[nth] + dice.below(peer.ask_jitter_us + 1)
+    })
+
+    Port { script: peer, role, agreed_role: role, asks_due, dice: Dice(seed, p) }
   })
 
   var model = Model { backoff: given.backoff, seed, ports }
@@ -221,4 +228,21 @@ test "the simulator agrees with the model, for seeds and windows of every size" 
   }
 
   expect widest_delay_us > 1 << 31
+}
+
+// Each kind is often 0, so that every mix of them comes up.
+fn add_noise(edit peer: PeerScript, edit rng: Rng) {
+  peer.ask_jitter_us = rng.below(2) * rng.below(60)
+}
+
+test "the simulator agrees with the model, with jitter and loss" {
+  var rng = random.new(2)
+  for _ in 0..10_000 {
+    var given = some_script(edit rng)
+    add_noise(edit given.a, edit rng)
+    add_noise(edit given.b, edit rng)
+    seed: Seed = some_size(edit rng, 999_999_999_999_999)
+    events = traces.play(given, seed).negotiations.flat_map(each => each.events)
+    expect events == modeled(given, seed)
+  }
 }

@@ -15,7 +15,8 @@ pub type Retries = Int where 0 <= it <= max_retries
 // These follow from the limits above, and show that no time or count in a trace overflows.
 pub const max_negotiations = 2 * max_asks
 pub const max_negotiation_us = hour_us
-pub const latest_start_us = hour_us + max_negotiations * max_negotiation_us
+pub const latest_due_us = 2 * hour_us
+pub const latest_start_us = latest_due_us + max_negotiations * max_negotiation_us
 pub const latest_end_us = latest_start_us + max_negotiation_us
 
 pub type Side = a | b
@@ -35,6 +36,7 @@ pub type Answers = List<Answer> where 1 <= it.size <= 2 * max_asks, "must have 1
 
 pub data PeerScript {
   asks_at_us: AskTimes = [],
+  ask_jitter_us: Micros = 0,  // Each ask falls due up to this much later than it's listed.
   answers: Answers = [:accept],
   answer_delay_us: Micros = 0,
   link_delay_us: PositiveMicros,  // How long this peer's messages take to reach the other.

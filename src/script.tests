@@ -9,6 +9,7 @@ test "unless a script says otherwise, a is host, and each peer never asks and al
   expect script.first_host == :a and script.backoff.max_retries == 16
   expect script.peer(:b) == PeerScript {
     asks_at_us: [],
+    ask_jitter_us: 0,
     answers: [:accept],
     answer_delay_us: 0,
     link_delay_us: 7,

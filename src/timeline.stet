@@ -21,8 +21,13 @@ pub type Action =
 
 pub Action is Json { tag = :member("action") }
 
-// `roles` are as the action left them.
-pub data Event is Json { at_us: Int, peer: Side, action: Flat<Action>, roles: Roles }
+pub data Event is Json {
+  at_us: Int,
+  peer: Side,
+  action: Flat<Action>,
+  roles: Roles,         // As the action left them.
+  due_us: Int? = none,  // Only on the first request of a peer that has ask jitter.
+}
 
 pub spec fn is_closing(action: Action) -> Bool { action is :agreed | :heard_rejection | :timed_out }
 
@@ -66,6 +71,12 @@ pub fn Timeline.add(edit self, at_us: Int, peer: Side, action: Action, roles: Ro
   proved require action is not :backed_off(_)
 
   @events.push(Event { at_us, peer, action: Flat(action), roles })
+}
+
+// Records a request. Only the first can have waited since `due_us`, so a retry doesn't show that.
+pub fn Timeline.ask(edit self, at_us: Int, peer: Side, roles: Roles, due_us: Int?) {
+  shown_us = if @backoffs_by(peer) == 0 { due_us } else { none }
+  @events.push(Event { at_us, peer, action: Flat(:asked), roles, due_us: shown_us })
 }
 
 // Draws and records the peer's next back-off, and returns its delay.

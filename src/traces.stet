@@ -1,13 +1,15 @@
 // Plays a whole script with one seed.
-import random
 import ./contention { AskTime, Entrant }
+import ./draws
 import ./negotiation {
   Intent, Negotiation, changes_only_by_swap, ends_as_shown, keeps_to_timeouts, starts_as_shown,
   swaps_only_by_consent,
 }
 import ./protocol { keeps_to_handshake, keeps_to_roles, keeps_to_delays, meets_each_request }
 import ./roles { Roles, are_opposite }
-import ./script { Script, Side, latest_start_us, max_negotiation_us, max_negotiations }
+import ./script {
+  Script, Side, latest_due_us, latest_start_us, max_negotiation_us, max_negotiations,
+}
 import ./timeline { has_asked, keeps_to_windows }
 
 // At most 15 digits, which JSON readers and spreadsheets read exactly.
@@ -25,12 +27,15 @@ fn Progress.intent(self, script: Script, seed: Seed, earlier: Size, free_us: Int
   proved require earlier <= max_negotiations and free_us <= latest_start_us
 
   peer = script.peer(@side)
-  asks_at_us = peer.asks_at_us.get(@asks_made).map(at_us => AskTime(max(at_us, free_us)))
+  due_us = peer.asks_at_us.get(@asks_made)
+    .map(listed_us => listed_us + draws.lateness_us(seed, @asks_made, @side, peer.ask_jitter_us))
+  entrant = Entrant {
+    asks_at_us: due_us.map(at_us => AskTime(max(at_us, free_us))),
+    due_us: if peer.ask_jitter_us > 0 { due_us } else { none },
+    rng: draws.backoffs(seed, earlier, @side),
+  }
 
-  // Each peer has its own stream for each negotiation, so changing one part of a script doesn't
-  // reshuffle the delays in the others.
-  rng = random.stream(seed, 2 * earlier + Int(@side))
-  Intent { entrant: Entrant { asks_at_us, rng }, answer: peer.answer_after(@answers_given) }
+  Intent { entrant, answer: peer.answer_after(@answers_given) }
 }
 
 fn Progress.move_past(edit self, done: Negotiation) {
@@ -102,7 +107,7 @@ pub fn play(script: Script, seed: Seed) -> Trace uses nothing {
     invariant b.side == :b and b.asks_made <= script.b.asks_at_us.size
     invariant a.asks_made == negotiations.count(done => has_asked(done.events, :a))
     invariant b.asks_made == negotiations.count(done => has_asked(done.events, :b))
-    invariant free_us <= (a.asks_made + b.asks_made + 1) * max_negotiation_us
+    invariant free_us <= latest_due_us + (a.asks_made + b.asks_made) * max_negotiation_us
     invariant negotiations.size <= a.asks_made + b.asks_made
 
     of_a = a.intent(script, seed, negotiations.size, free_us)
