@@ -1,5 +1,6 @@
 // The first half of a negotiation: the peers ask, collide and back off until one request is heard.
 import random { Rng }
+import ./draws { Noise }
 import ./protocol {
   is_contending, keeps_to_handshake, keeps_to_roles, arrivals_due_us, is_quiet, is_unanswered,
   keeps_to_delays, last_by, meets_each_request, no_arrival_is_overdue, no_retry_is_overdue,
@@ -106,6 +107,7 @@ spec fn is_up_to_date(peer: Peer, now_us: Int, link_delay_us: Int) -> Bool {
 // Returns none if no request is heard before the deadline.
 pub fn contend(
   script: Script,
+  noise: Noise,
   entrant_a: Entrant,
   entrant_b: Entrant,
   roles: Roles,
@@ -181,10 +183,12 @@ pub fn contend(
     edit peer = if side is :a { a } else { b }
     if turn.move is :send {
       peer.request = :unanswered
+      retry = timeline.backoffs_by(side)
       entrant = if side is :a { entrant_a } else { entrant_b }
-      timeline.ask(at_us, side, roles, entrant.due_us)
+      due_us = if retry == 0 { entrant.due_us } else { none }
       edit receiver = if side is :a { b } else { a }
-      receiver.arrivals.push_back(at_us + script.peer(side).link_delay_us)
+      arrives_us = receiver.await_request(at_us + noise.transit_us(script, side, :request(retry)))
+      timeline.add_sent(script, at_us, side, :asked, roles, arrives_us, due_us)
     } else if peer.request is :unanswered {
       peer.arrivals.pop_front()
       peer.collide(at_us, roles, edit timeline)
@@ -193,6 +197,13 @@ pub fn contend(
       return Heard { by: side, at_us }
     }
   }
+}
+
+// Returns when the request will arrive. One that would overtake another arrives just after it.
+fn Peer.await_request(edit self, soonest_us: Int) -> Int {
+  arrives_us = max(soonest_us, @arrivals.last() else soonest_us)
+  @arrivals.push_back(arrives_us)
+  arrives_us
 }
 
 fn Peer.collide(edit self, at_us: Int, roles: Roles, edit timeline: Timeline) {

@@ -10,7 +10,15 @@ fn contest(
   var timeline = Timeline(script.backoff)
   a = Entrant { asks_at_us: a_at, rng: random.new(1) }
   b = Entrant { asks_at_us: b_at, rng: random.new(2) }
-  heard = contend(script, a, b, roles.with_host(:a), deadline_us, edit timeline)
+  heard = contend(
+    script,
+    Noise { seed: 0, negotiation: 0 },
+    a,
+    b,
+    roles.with_host(:a),
+    deadline_us,
+    edit timeline,
+  )
   (heard, told(timeline.events))
 }
 

@@ -1,5 +1,5 @@
 // What jitter and loss do to a whole trace.
-import ./helpers { clash }
+import ./helpers { clash, told }
 import ./outcomes { Tally }
 import ./script { Backoff, PeerScript, Script }
 import ./timeline { Event }
@@ -64,4 +64,44 @@ test "only the first request of a peer that has ask jitter shows when it fell du
   expect events.count(event => event.peer is :a and event.action.value is :asked) > 1
   expect events.filter(event => event.due_us is not none)
     == [events.first_where(event => event.peer is :a) else panic("a asks")]
+}
+
+// ## Link jitter
+
+test "a swap's three messages each take up to their jitter longer" {
+  var given = only_a_asks()
+  given.a.link_jitter_us = 5
+  given.b.link_jitter_us = 5
+  tallies = List.filled_by(10_000, seed => tally_of(given, seed))
+  expect tallies.all(tally => tally.swaps == 1)
+  expect Set.of(tallies.map(tally => tally.longest_us)).keys().sorted()
+    == List.filled_by(16, i => 40 + i)
+}
+
+test "a retry that would overtake the request before it arrives just after that" {
+  var given = clash
+  given.a.link_jitter_us = 100
+  given.backoff = Backoff { first_window_us: 1, max_window_us: 1 }
+  var held_up = 0
+  for seed in 0..200 {
+    events = events_of(given, seed)
+    arrivals = events.filter_map(event => event.arrives_us)
+    expect arrivals.is_sorted()
+    if arrivals.size >= 2 and arrivals[0] == arrivals[1] {
+      held_up += 1
+      by_b = events.filter(event => event.peer is :b and event.at_us == arrivals[0])
+      expect told(by_b[..2]) == ["{arrivals[0]} b backed_off 0/1", "{arrivals[0]} b heard_request"]
+    }
+  }
+
+  expect held_up > 40
+}
+
+test "a message that a timeout dropped doesn't hold up the next negotiation" {
+  var given = only_a_asks()
+  given.a.asks_at_us = [0, 0]
+  given.a.link_jitter_us = 100_000
+  expect List
+    .filled_by(20, seed => events_of(given, seed))
+    .any(events => not events.filter_map(event => event.arrives_us).is_sorted())
 }

@@ -48,9 +48,16 @@ fn Model.send(edit self, p: Int, message: Message, action: Action) {
     @ports[p].role = if @ports[p].role is :host { :device } else { :host }
   }
 
-  @wire.push(Sent { to: 1 - p, arrives: @now + @ports[p].script.link_delay_us, message })
   @ports[p].state = if message is :request { :asking } else { :waiting }
   @note(p, action)
+
+  port = @ports[p]
+  purpose = if message is :request { 3 + port.collisions } else { 2 }
+  var dice = Dice(@seed, 1000 * purpose + 2 * @finished + p)
+  var arrives = @now + port.script.link_delay_us + dice.below(port.script.link_jitter_us + 1)
+  while @wire.any(sent => sent.to != p and sent.arrives > arrives) { arrives += 1 }
+  @wire.push(Sent { to: 1 - p, arrives, message })
+  if port.script.link_jitter_us > 0 { @events[@events.size - 1].arrives_us = arrives }
 }
 
 fn Model.start_timer(edit self, p: Int) {
@@ -233,6 +240,7 @@ test "the simulator agrees with the model, for seeds and windows of every size" 
 // Each kind is often 0, so that every mix of them comes up.
 fn add_noise(edit peer: PeerScript, edit rng: Rng) {
   peer.ask_jitter_us = rng.below(2) * rng.below(60)
+  peer.link_jitter_us = rng.below(2) * rng.below(25)
 }
 
 test "the simulator agrees with the model, with jitter and loss" {

@@ -1,6 +1,7 @@
 // One negotiation, from its first request until it's agreed, rejected or timed out.
 import json { Json }
 import ./contention { AskTime, Entrant, Heard }
+import ./draws { Message, Noise }
 import ./protocol { keeps_to_handshake, keeps_to_roles, keeps_to_delays, meets_each_request }
 import ./roles { Roles, are_opposite }
 import ./script { Answer, Script, Side, latest_end_us }
@@ -84,7 +85,13 @@ pub spec fn keeps_to_timeouts(done: Negotiation, script: Script) -> Bool {
 pub data Intent { entrant: Entrant, answer: Answer }
 
 // Returns none if neither peer wants to ask.
-pub fn negotiate(script: Script, a: Intent, b: Intent, agreed: Roles) -> Negotiation? {
+pub fn negotiate(
+  script: Script,
+  noise: Noise,
+  a: Intent,
+  b: Intent,
+  agreed: Roles,
+) -> Negotiation? {
   proved require are_opposite(agreed)
   claim if result is some(done) {
     done.roles_before == agreed and changes_only_by_swap(done) and ends_as_shown(done)
@@ -116,10 +123,23 @@ pub fn negotiate(script: Script, a: Intent, b: Intent, agreed: Roles) -> Negotia
   }
 
   started_us = try earliest(a.entrant.asks_at_us, b.entrant.asks_at_us)
-  timer = try first_timer(script, a.entrant.asks_at_us, b.entrant.asks_at_us)
-  var link = Link { roles: agreed, deadline_us: timer.ends_us, timeline: Timeline(script.backoff) }
-  heard =
-    contention.contend(script, a.entrant, b.entrant, agreed, timer.ends_us, edit link.timeline)
+  timer = try first_timer(script, noise, a.entrant.asks_at_us, b.entrant.asks_at_us)
+  var link = Link {
+    roles: agreed,
+    deadline_us: timer.ends_us,
+    noise,
+    timeline: Timeline(script.backoff),
+  }
+
+  heard = contention.contend(
+    script,
+    noise,
+    a.entrant,
+    b.entrant,
+    agreed,
+    timer.ends_us,
+    edit link.timeline,
+  )
   settled = if heard is some(request) {
     link.handshake(script, request, if request.by is :a { a.answer } else { b.answer })
   } else {
@@ -146,10 +166,15 @@ fn earliest(x: Int?, y: Int?) -> Int? {
   min(first, y else first)
 }
 
+// A retry can't start the other's timer, since it takes a request from the other to cause one.
+fn first_arrival_us(script: Script, noise: Noise, from: Side, asks_us: AskTime?) -> Int? {
+  (try asks_us) + noise.transit_us(script, from, :request(0))
+}
+
 // A peer's timer starts when it first asks or a request first reaches it. In a tie, a's is first.
-fn first_timer(script: Script, a_asks_us: AskTime?, b_asks_us: AskTime?) -> Timer? {
-  a_starts_us = try earliest(a_asks_us, b_asks_us.map(at_us => at_us + script.b.link_delay_us))
-  b_starts_us = try earliest(b_asks_us, a_asks_us.map(at_us => at_us + script.a.link_delay_us))
+fn first_timer(script: Script, noise: Noise, a_asks_us: AskTime?, b_asks_us: AskTime?) -> Timer? {
+  a_starts_us = try earliest(a_asks_us, first_arrival_us(script, noise, :b, b_asks_us))
+  b_starts_us = try earliest(b_asks_us, first_arrival_us(script, noise, :a, a_asks_us))
   of_a = Timer { peer: :a, ends_us: a_starts_us + script.a.timeout_us }
   of_b = Timer { peer: :b, ends_us: b_starts_us + script.b.timeout_us }
   if of_b.ends_us < of_a.ends_us { of_b } else { of_a }
@@ -157,7 +182,7 @@ fn first_timer(script: Script, a_asks_us: AskTime?, b_asks_us: AskTime?) -> Time
 
 // ## The handshake
 
-type Link { roles: Roles, deadline_us: Int, timeline: Timeline }
+type Link { roles: Roles, deadline_us: Int, noise: Noise, timeline: Timeline }
 
 // Plays out the answer to a request. Returns none if that isn't settled before the deadline.
 fn Link.handshake(edit self, script: Script, heard: Heard, answer: Answer) -> (Ending, Int)? {
@@ -165,25 +190,38 @@ fn Link.handshake(edit self, script: Script, heard: Heard, answer: Answer) -> (E
 
   (answerer, asker) = (heard.by, heard.by.other())
   answered_us = heard.at_us + script.peer(answerer).answer_delay_us
-  answer_arrives_us = answered_us + script.peer(answerer).link_delay_us
   match answer {
     :ignore => {
       @act(heard.at_us, answerer, :ignored)
       none
     }
     :reject => {
-      is_in_time =
-        @act(answered_us, answerer, :rejected) and @act(answer_arrives_us, asker, :heard_rejection)
-      if is_in_time { (:rejected, answer_arrives_us) } else { none }
+      arrives_us = try @send(script, answered_us, answerer, :reject)
+      if @act(arrives_us, asker, :heard_rejection) { (:rejected, arrives_us) } else { none }
     }
     :accept => {
-      confirm_arrives_us = answer_arrives_us + script.peer(asker).link_delay_us
-      is_in_time = @act(answered_us, answerer, :accepted)
-        and @act(answer_arrives_us, asker, :confirmed)
-        and @act(confirm_arrives_us, answerer, :agreed)
-      if is_in_time { (:swapped, confirm_arrives_us) } else { none }
+      confirmed_us = try @send(script, answered_us, answerer, :accept)
+      arrives_us = try @send(script, confirmed_us, asker, :confirm)
+      if @act(arrives_us, answerer, :agreed) { (:swapped, arrives_us) } else { none }
     }
   }
+}
+
+// Returns when the message will arrive, or none if the deadline comes before it's sent. Nothing
+// else is on the link once a request has been heard, so there's nothing for it to overtake.
+fn Link.send(edit self, script: Script, at_us: Int, peer: Side, message: Message) -> Int? {
+  if at_us >= @deadline_us { return none }
+  if message is :accept | :confirm { @roles.switch(peer) }
+  arrives_us = at_us + @noise.transit_us(script, peer, message)
+  @timeline.add_sent(script, at_us, peer, sending(message), @roles, arrives_us)
+  arrives_us
+}
+
+table sending(message: Message) -> Action {
+  :request(_) => :asked
+  :accept     => :accepted
+  :reject     => :rejected
+  :confirm    => :confirmed
 }
 
 // Returns false, and does nothing, if the deadline comes first.
@@ -191,7 +229,6 @@ fn Link.act(edit self, at_us: Int, peer: Side, action: Action) -> ignorable Bool
   proved require action is not :backed_off(_)
 
   if at_us >= @deadline_us { return false }
-  if action is :accepted | :confirmed { @roles.switch(peer) }
   @timeline.add(at_us, peer, action, @roles)
   true
 }

@@ -3,6 +3,7 @@ import ./helpers { quiet, told }
 
 const a_is_host = Roles { a: :host, b: :device }
 const b_is_host = Roles { a: :device, b: :host }
+const noise = Noise { seed: 0, negotiation: 0 }
 
 fn intent(asks_at_us: Int?, answer: Answer, seed: Int) -> Intent {
   Intent { entrant: Entrant { asks_at_us, rng: random.new(seed) }, answer }
@@ -18,7 +19,8 @@ fn when_b_answers(
   timed.b.answer_delay_us = 5
   timed.a.timeout_us = a_timeout_us
   timed.b.timeout_us = b_timeout_us
-  negotiate(timed, intent(100, :accept, 1), intent(none, answer, 2), a_is_host) else panic("a asks")
+  negotiate(timed, noise, intent(100, :accept, 1), intent(none, answer, 2), a_is_host)
+    else panic("a asks")
 }
 
 test "an accepted request swaps the roles, one peer at a time" {
@@ -53,11 +55,12 @@ test "a confirm that arrives just before the timeout is in time" {
 }
 
 test "when both ask at once, the roles are swapped once" {
-  done =
-    negotiate(quiet, intent(0, :accept, 1), intent(9, :accept, 2), a_is_host) else panic("both ask")
+  done = negotiate(quiet, noise, intent(0, :accept, 1), intent(9, :accept, 2), a_is_host)
+    else panic("both ask")
   expect done.collisions() == 1 and done.roles_after == b_is_host
 }
 
 test "there's no negotiation if nobody asks" {
-  expect negotiate(quiet, intent(none, :accept, 1), intent(none, :accept, 2), a_is_host) is none
+  expect negotiate(quiet, noise, intent(none, :accept, 1), intent(none, :accept, 2), a_is_host)
+    is none
 }

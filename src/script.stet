@@ -40,8 +40,12 @@ pub data PeerScript {
   answers: Answers = [:accept],
   answer_delay_us: Micros = 0,
   link_delay_us: PositiveMicros,  // How long this peer's messages take to reach the other.
+  link_jitter_us: Micros = 0,     // Each takes up to this much longer.
   timeout_us: PositiveMicros,
 }
+
+// Whether its messages can do anything but arrive one link delay later.
+pub fn PeerScript.has_noisy_link(self) -> Bool { @link_jitter_us > 0 }
 
 // Returns the answer to give after `given` others. The last one repeats.
 pub fn PeerScript.answer_after(self, given: Size) -> Answer {

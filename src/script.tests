@@ -13,6 +13,7 @@ test "unless a script says otherwise, a is host, and each peer never asks and al
     answers: [:accept],
     answer_delay_us: 0,
     link_delay_us: 7,
+    link_jitter_us: 0,
     timeout_us: 80,
   }
 }

@@ -3,7 +3,7 @@ import format { Flat }
 import json { Json }
 import random { Rng }
 import ./roles { Roles }
-import ./script { Backoff, Side }
+import ./script { Backoff, Script, Side }
 import ./waits { Wait, is_in_window }
 
 pub type Action =
@@ -25,8 +25,9 @@ pub data Event is Json {
   at_us: Int,
   peer: Side,
   action: Flat<Action>,
-  roles: Roles,         // As the action left them.
-  due_us: Int? = none,  // Only on the first request of a peer that has ask jitter.
+  roles: Roles,             // As the action left them.
+  due_us: Int? = none,      // Only on the first request of a peer that has ask jitter.
+  arrives_us: Int? = none,  // Only as a message is sent on a noisy link. A timeout may yet drop it.
 }
 
 pub spec fn is_closing(action: Action) -> Bool { action is :agreed | :heard_rejection | :timed_out }
@@ -73,10 +74,21 @@ pub fn Timeline.add(edit self, at_us: Int, peer: Side, action: Action, roles: Ro
   @events.push(Event { at_us, peer, action: Flat(action), roles })
 }
 
-// Records a request. Only the first can have waited since `due_us`, so a retry doesn't show that.
-pub fn Timeline.ask(edit self, at_us: Int, peer: Side, roles: Roles, due_us: Int?) {
-  shown_us = if @backoffs_by(peer) == 0 { due_us } else { none }
-  @events.push(Event { at_us, peer, action: Flat(:asked), roles, due_us: shown_us })
+// Records that a peer sent a message. What becomes of it is only shown if its link is noisy.
+pub fn Timeline.add_sent(
+  edit self,
+  script: Script,
+  at_us: Int,
+  peer: Side,
+  action: Action,
+  roles: Roles,
+  arrives_us: Int,
+  due_us: Int? = none,
+) {
+  proved require action is :asked | :accepted | :rejected | :confirmed
+
+  shown_us: Int? = if script.peer(peer).has_noisy_link() { arrives_us } else { none }
+  @events.push(Event { at_us, peer, action: Flat(action), roles, due_us, arrives_us: shown_us })
 }
 
 // Draws and records the peer's next back-off, and returns its delay.

@@ -1,6 +1,6 @@
 // Plays a whole script with one seed.
 import ./contention { AskTime, Entrant }
-import ./draws
+import ./draws { Noise }
 import ./negotiation {
   Intent, Negotiation, changes_only_by_swap, ends_as_shown, keeps_to_timeouts, starts_as_shown,
   swaps_only_by_consent,
@@ -112,7 +112,8 @@ pub fn play(script: Script, seed: Seed) -> Trace uses nothing {
 
     of_a = a.intent(script, seed, negotiations.size, free_us)
     of_b = b.intent(script, seed, negotiations.size, free_us)
-    done = negotiation.negotiate(script, of_a, of_b, agreed) else break
+    noise = Noise { seed, negotiation: negotiations.size }
+    done = negotiation.negotiate(script, noise, of_a, of_b, agreed) else break
     a.move_past(done)
     b.move_past(done)
     agreed = done.roles_after
