@@ -187,7 +187,12 @@ pub fn contend(
       entrant = if side is :a { entrant_a } else { entrant_b }
       due_us = if retry == 0 { entrant.due_us } else { none }
       edit receiver = if side is :a { b } else { a }
-      arrives_us = receiver.await_request(at_us + noise.transit_us(script, side, :request(retry)))
+      arrives_us: Int? = if noise.transit_us(script, side, :request(retry)) is some(transit_us) {
+        receiver.await_request(at_us + transit_us)
+      } else {
+        none
+      }
+
       timeline.add_sent(script, at_us, side, :asked, roles, arrives_us, due_us)
     } else if peer.request is :unanswered {
       peer.arrivals.pop_front()

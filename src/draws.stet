@@ -2,7 +2,7 @@
 // one part of a script doesn't reshuffle what's drawn for the others. Saved runs depend on their
 // numbers.
 import random { Rng }
-import ./script { Micros, Retries, Script, Side, max_negotiations }
+import ./script { Loss, Micros, PerMillion, Retries, Script, Side, max_negotiations, million }
 
 // Counts a peer's asks, or a trace's negotiations, from 0.
 pub type Ordinal = Int where 0 <= it <= max_negotiations
@@ -33,15 +33,27 @@ pub fn lateness_us(seed: Int, ask: Ordinal, side: Side, jitter_us: Micros) -> Mi
 
 pub type Message = request(retry: Retries) | accept | reject | confirm
 
+fn chance_of_losing(message: Message, loss: Loss) -> PerMillion {
+  match message {
+    :request(_) => loss.request
+    :accept => loss.accept
+    :reject => loss.reject
+    :confirm => loss.confirm
+  }
+}
+
 // Decides what the link does to each message of one negotiation.
 pub data Noise { seed: Int, negotiation: Ordinal }
 
-// How long a message takes if no other holds it up. Asking again gives the same answer.
-pub fn Noise.transit_us(self, script: Script, from: Side, message: Message) -> Int {
+// How long a message takes if no other holds it up, or none if it's lost. Asking again gives the
+// same answer.
+pub fn Noise.transit_us(self, script: Script, from: Side, message: Message) -> Int? {
   sender = script.peer(from)
   if not sender.has_noisy_link() { return sender.link_delay_us }
 
   purpose = if message is :request(retry) { first_request_purpose + retry } else { reply_purpose }
   var rng = stream(@seed, u8(purpose), @negotiation, from)
-  sender.link_delay_us + rng.below(sender.link_jitter_us + 1)
+  jitter_us = rng.below(sender.link_jitter_us + 1)
+  is_lost = rng.below(million) < chance_of_losing(message, sender.loss_per_million)
+  if is_lost { none } else { sender.link_delay_us + jitter_us }
 }

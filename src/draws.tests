@@ -1,4 +1,5 @@
 // What jitter and loss do to a whole trace.
+import json
 import ./helpers { clash, told }
 import ./outcomes { Tally }
 import ./script { Backoff, PeerScript, Script }
@@ -104,4 +105,123 @@ test "a message that a timeout dropped doesn't hold up the next negotiation" {
   expect List
     .filled_by(20, seed => events_of(given, seed))
     .any(events => not events.filter_map(event => event.arrives_us).is_sorted())
+}
+
+// ## Loss
+
+test "a lost confirm leaves both peers switched until the timeout restores them" {
+  var given = only_a_asks()
+  given.a.loss_per_million.confirm = million
+  expect events_of(given, each(0..20)).map(event => json.encode(event)) == [
+    `{"action":"asked","at_us":0,"peer":"a","roles":{"a":"host","b":"device"},"arrives_us":10}`,
+    `{"action":"heard_request","at_us":10,"peer":"b","roles":{"a":"host","b":"device"}}`,
+    `{"action":"accepted","at_us":10,"peer":"b","roles":{"a":"host","b":"host"}}`,
+    `{"action":"confirmed","at_us":30,"peer":"a","roles":{"a":"device","b":"host"},"lost":true}`,
+    `{"action":"timed_out","at_us":200,"peer":"a","roles":{"a":"host","b":"device"}}`,
+  ]
+}
+
+fn a_loses_requests() -> Script {
+  var given = clash
+  given.a.loss_per_million.request = million
+  given
+}
+
+test "a lost request stays unanswered, so the other's collides with it" {
+  var given = a_loses_requests()
+  given.backoff = Backoff { first_window_us: 1, max_window_us: 1 }
+  seed = each(0..20)
+  expect told(events_of(given, seed)) == [
+    "0 a asked, lost",
+    "0 b asked",
+    "20 a backed_off 0/1",
+    "20 a asked, lost",
+    "200 a timed_out",
+  ]
+  expect tally_of(given, seed) == Tally { stalls: 1, collisions: 1, longest_us: 200 }
+}
+
+test "a lost request is forgotten at the timeout" {
+  var given = a_loses_requests()
+  given.b.asks_at_us = [300]
+  trace = traces.play(given, each(0..20))
+  expect trace.negotiations.map(done => told(done.events)) == [
+    ["0 a asked, lost", "200 a timed_out"],
+    [
+      "300 b asked",
+      "320 a heard_request",
+      "320 a accepted, arrives 330",
+      "330 b confirmed",
+      "350 a agreed",
+    ],
+  ]
+  expect outcomes.of(trace).final_host == :b
+  expect tally_of(given, trace.seed) == Tally { swaps: 1, stalls: 1, longest_us: 200 }
+}
+
+test "a lost request doesn't start the other's timer" {
+  var given = a_loses_requests()
+  given.b.timeout_us = 5
+  given.b.asks_at_us = []
+  expect told(events_of(given, 0)) == ["0 a asked, lost", "200 a timed_out"]
+
+  given.b.asks_at_us = [100]
+  expect told(events_of(given, 0)) == ["0 a asked, lost", "100 b asked", "105 b timed_out"]
+}
+
+// ## All together
+
+fn noisy_clash() -> Script {
+  peer = PeerScript {
+    ..clash.a,
+    asks_at_us: [0, 1000, 2000],
+    ask_jitter_us: 5,
+    link_jitter_us: 7,
+    loss_per_million: Loss { request: 100_000, accept: 100_000, confirm: 100_000 },
+  }
+
+  Script { ..clash, a: peer, b: peer }
+}
+
+// Each delay, by its negotiation, its peer and its collision.
+fn backoffs_drawn(given: Script, seed: Int) -> Map<(Int, Side, Int), Int> {
+  var drawn = Map<(Int, Side, Int), Int>()
+  for nth, done in traces.play(given, seed).negotiations {
+    for event in done.events {
+      if event.action.value is :backed_off(wait) {
+        drawn[(nth, event.peer, wait.collision)] = wait.delay_us
+      }
+    }
+  }
+
+  drawn
+}
+
+test "jitter and loss don't change which back-off delays a seed draws" {
+  peer = PeerScript { ..clash.a, asks_at_us: [0, 1000, 2000] }
+  var compared = 0
+  for seed in 0..500 {
+    without = backoffs_drawn(Script { ..clash, a: peer, b: peer }, seed)
+    for key, delay_us in backoffs_drawn(noisy_clash(), seed) {
+      expect delay_us == (without.get(key) else continue)
+      compared += 1
+    }
+  }
+
+  expect compared > 3000
+}
+
+test "no two of a seed's draws come from the same stream" {
+  var firsts = Set<u64>(), streams = 0
+  for purpose in 0..=first_request_purpose + script.max_retries {
+    for nth in 0..=max_negotiations {
+      for side in Side.all {
+        var rng = stream(7, u8(purpose), nth, side)
+        firsts.add(rng.next())
+        streams += 1
+      }
+    }
+  }
+
+  expect firsts.size == streams
 }

@@ -9,7 +9,7 @@ pub const quiet = Script {
   backoff: Backoff { first_window_us: 16, max_window_us: 256 },
 }
 
-// Writes each event as in "10 b heard_request".
+// Writes each event as in "10 b heard_request", "0 a asked, lost" or "0 a asked, arrives 10".
 pub fn told(events: [Event]) -> List<Text> {
   events.map(event => {
     action: Action = event.action.value
@@ -19,7 +19,10 @@ pub fn told(events: [Event]) -> List<Text> {
       "{action}"
     }
 
-    "{event.at_us} {event.peer.name} {what}"
+    var line = "{event.at_us} {event.peer.name} {what}"
+    if event.lost { line.add(", lost") }
+    if event.arrives_us is some(at_us) { line.add(", arrives {at_us}") }
+    line
   })
 }
 

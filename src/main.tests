@@ -106,6 +106,57 @@ test "a mistake in a script is refused, and its field is named" {
   })
 }
 
+// Saves a script that has only the required fields, with `fields` added to b.
+fn post_with_fields(client: TestClient, fields: Str) -> Reply {
+  client.post(
+    "/scripts",
+    `{"name":"x","script":{"a":{"link_delay_us":10,"timeout_us":200},"b":{`
+      + fields
+      + `,"link_delay_us":20,"timeout_us":200},"backoff":{"first_window_us":16,"max_window_us":256}}}`,
+  )
+}
+
+test "a saved script shows its jitter and loss, which default to 0" {
+  with_server(() => {
+    ann = join("ann")
+    id = post_with_fields(
+      ann,
+      `"ask_jitter_us":3600000000,"link_jitter_us":4,"loss_per_million":{"reject":1000000}`,
+    ).int_at("id")
+    saved = ann.get("/scripts/{id}")
+    expect saved.int_at("script.a.ask_jitter_us") == 0
+      and saved.int_at("script.a.link_jitter_us") == 0
+    expect saved.json_at("script.a.loss_per_million")
+      == `{"request":0,"accept":0,"reject":0,"confirm":0}`
+    expect saved.int_at("script.b.ask_jitter_us") == 3_600_000_000
+    expect saved.int_at("script.b.link_jitter_us") == 4
+    expect saved.json_at("script.b.loss_per_million")
+      == `{"request":0,"accept":0,"reject":1000000,"confirm":0}`
+  })
+}
+
+test "a bad jitter or loss is refused, and its field is named" {
+  with_server(() => {
+    ann = join("ann")
+    for (fields, named) in [
+      (`"ask_jitter_us":-1`, "ask_jitter_us"),
+      (`"ask_jitter_us":3600000001`, "ask_jitter_us"),
+      (`"link_jitter_us":-1`, "link_jitter_us"),
+      (`"link_jitter_us":3600000001`, "link_jitter_us"),
+      (`"loss_per_million":5`, "loss_per_million"),
+      (`"loss_per_million":{"request":-1}`, "loss_per_million.request"),
+      (`"loss_per_million":{"accept":0.5}`, "loss_per_million.accept"),
+      (`"loss_per_million":{"confirm":1000001}`, "loss_per_million.confirm"),
+      (`"loss_per_million":{"ack":5}`, "loss_per_million.ack"),
+    ] {
+      refusal = post_with_fields(ann, fields)
+      expect refusal.status() == 400 and refusal.text_at("field") == "script.b.{named}"
+    }
+
+    expect ann.get("/scripts").int_at("items.size") == 0
+  })
+}
+
 test "of two scripts that are sent at once, only one takes the last place in the quota" {
   with_server(() => {
     ann = join("ann")

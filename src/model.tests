@@ -5,7 +5,7 @@ import format { Flat }
 import random { Rng }
 import ./dice { Dice }
 import ./roles { Role, Roles }
-import ./script { Answer, Answers, AskTimes, Backoff, PeerScript, Script, Side }
+import ./script { Answer, Answers, AskTimes, Backoff, Loss, PeerScript, Script, Side }
 import ./timeline { Action, Event }
 import ./traces { Seed }
 import ./waits { Wait }
@@ -55,9 +55,18 @@ fn Model.send(edit self, p: Int, message: Message, action: Action) {
   purpose = if message is :request { 3 + port.collisions } else { 2 }
   var dice = Dice(@seed, 1000 * purpose + 2 * @finished + p)
   var arrives = @now + port.script.link_delay_us + dice.below(port.script.link_jitter_us + 1)
+  loss = port.script.loss_per_million
+  chances = [loss.request, loss.accept, loss.reject, loss.confirm]
+  if dice.below(1_000_000) < chances[Int(message)] {
+    @events[@events.size - 1].lost = true
+    return
+  }
+
   while @wire.any(sent => sent.to != p and sent.arrives > arrives) { arrives += 1 }
   @wire.push(Sent { to: 1 - p, arrives, message })
-  if port.script.link_jitter_us > 0 { @events[@events.size - 1].arrives_us = arrives }
+  if port.script.link_jitter_us > 0 or chances.any(chance => chance > 0) {
+    @events[@events.size - 1].arrives_us = arrives
+  }
 }
 
 fn Model.start_timer(edit self, p: Int) {
@@ -237,14 +246,28 @@ test "the simulator agrees with the model, for seeds and windows of every size" 
   expect widest_delay_us > 1 << 31
 }
 
+fn some_chance(edit rng: Rng) -> Int {
+  match rng.below(12) {
+    0 => 1_000_000
+    1..=3 => rng.below(1_000_000)
+    else => 0
+  }
+}
+
 // Each kind is often 0, so that every mix of them comes up.
 fn add_noise(edit peer: PeerScript, edit rng: Rng) {
   peer.ask_jitter_us = rng.below(2) * rng.below(60)
   peer.link_jitter_us = rng.below(2) * rng.below(25)
+  peer.loss_per_million = Loss {
+    request: some_chance(edit rng),
+    accept: some_chance(edit rng),
+    reject: some_chance(edit rng),
+    confirm: some_chance(edit rng),
+  }
 }
 
 test "the simulator agrees with the model, with jitter and loss" {
-  var rng = random.new(2)
+  var rng = random.new(2), lost = Set<Text>()
   for _ in 0..10_000 {
     var given = some_script(edit rng)
     add_noise(edit given.a, edit rng)
@@ -252,5 +275,10 @@ test "the simulator agrees with the model, with jitter and loss" {
     seed: Seed = some_size(edit rng, 999_999_999_999_999)
     events = traces.play(given, seed).negotiations.flat_map(each => each.events)
     expect events == modeled(given, seed)
+    for event in events {
+      if event.lost { lost.add("{event.peer.name} {event.action.value}") }
+    }
   }
+
+  expect lost.size == 8
 }

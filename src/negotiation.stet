@@ -24,7 +24,8 @@ pub fn Negotiation.has(self, side: Side, action: Action) -> Bool {
   @events.any(event => event.peer == side and event.action.value == action)
 }
 
-// Both peers see a collision, unless a timeout comes between them. It counts once either way.
+// Both peers see a collision, unless a request is lost or a timeout comes between them. It counts
+// once either way.
 pub fn Negotiation.collisions(self) -> Int {
   max(collisions_seen(@events, :a), collisions_seen(@events, :b))
 }
@@ -168,16 +169,18 @@ fn earliest(x: Int?, y: Int?) -> Int? {
 
 // A retry can't start the other's timer, since it takes a request from the other to cause one.
 fn first_arrival_us(script: Script, noise: Noise, from: Side, asks_us: AskTime?) -> Int? {
-  (try asks_us) + noise.transit_us(script, from, :request(0))
+  (try asks_us) + (try noise.transit_us(script, from, :request(0)))
 }
 
-// A peer's timer starts when it first asks or a request first reaches it. In a tie, a's is first.
+// A peer's timer starts when it first asks or a request first reaches it, which may be never. In a
+// tie, a's is first.
 fn first_timer(script: Script, noise: Noise, a_asks_us: AskTime?, b_asks_us: AskTime?) -> Timer? {
-  a_starts_us = try earliest(a_asks_us, first_arrival_us(script, noise, :b, b_asks_us))
-  b_starts_us = try earliest(b_asks_us, first_arrival_us(script, noise, :a, a_asks_us))
-  of_a = Timer { peer: :a, ends_us: a_starts_us + script.a.timeout_us }
-  of_b = Timer { peer: :b, ends_us: b_starts_us + script.b.timeout_us }
-  if of_b.ends_us < of_a.ends_us { of_b } else { of_a }
+  a_ends_us = earliest(a_asks_us, first_arrival_us(script, noise, :b, b_asks_us))
+    .map(starts_us => starts_us + script.a.timeout_us)
+  b_ends_us = earliest(b_asks_us, first_arrival_us(script, noise, :a, a_asks_us))
+    .map(starts_us => starts_us + script.b.timeout_us)
+  ends_us = try earliest(a_ends_us, b_ends_us)
+  Timer { peer: if a_ends_us == some(ends_us) { :a } else { :b }, ends_us }
 }
 
 // ## The handshake
@@ -207,12 +210,12 @@ fn Link.handshake(edit self, script: Script, heard: Heard, answer: Answer) -> (E
   }
 }
 
-// Returns when the message will arrive, or none if the deadline comes before it's sent. Nothing
+// Returns when the message will arrive, or none if it's lost or the deadline comes first. Nothing
 // else is on the link once a request has been heard, so there's nothing for it to overtake.
 fn Link.send(edit self, script: Script, at_us: Int, peer: Side, message: Message) -> Int? {
   if at_us >= @deadline_us { return none }
   if message is :accept | :confirm { @roles.switch(peer) }
-  arrives_us = at_us + @noise.transit_us(script, peer, message)
+  arrives_us = @noise.transit_us(script, peer, message).map(transit_us => at_us + transit_us)
   @timeline.add_sent(script, at_us, peer, sending(message), @roles, arrives_us)
   arrives_us
 }

@@ -34,6 +34,17 @@ pub type AskTimes = List<Micros>
 
 pub type Answers = List<Answer> where 1 <= it.size <= 2 * max_asks, "must have 1 to 200 answers"
 
+pub const million = 1_000_000
+pub type PerMillion = Int where 0 <= it <= million
+
+// The chance that each message of a kind is lost.
+pub data Loss {
+  request: PerMillion = 0,
+  accept: PerMillion = 0,
+  reject: PerMillion = 0,
+  confirm: PerMillion = 0,
+}
+
 pub data PeerScript {
   asks_at_us: AskTimes = [],
   ask_jitter_us: Micros = 0,  // Each ask falls due up to this much later than it's listed.
@@ -41,11 +52,14 @@ pub data PeerScript {
   answer_delay_us: Micros = 0,
   link_delay_us: PositiveMicros,  // How long this peer's messages take to reach the other.
   link_jitter_us: Micros = 0,     // Each takes up to this much longer.
+  loss_per_million: Loss = Loss {},
   timeout_us: PositiveMicros,
 }
 
 // Whether its messages can do anything but arrive one link delay later.
-pub fn PeerScript.has_noisy_link(self) -> Bool { @link_jitter_us > 0 }
+pub fn PeerScript.has_noisy_link(self) -> Bool {
+  @link_jitter_us > 0 or @loss_per_million != Loss {}
+}
 
 // Returns the answer to give after `given` others. The last one repeats.
 pub fn PeerScript.answer_after(self, given: Size) -> Answer {

@@ -14,6 +14,7 @@ test "unless a script says otherwise, a is host, and each peer never asks and al
     answer_delay_us: 0,
     link_delay_us: 7,
     link_jitter_us: 0,
+    loss_per_million: Loss { request: 0, accept: 0, reject: 0, confirm: 0 },
     timeout_us: 80,
   }
 }

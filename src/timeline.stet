@@ -21,14 +21,20 @@ pub type Action =
 
 pub Action is Json { tag = :member("action") }
 
-pub data Event is Json {
+pub data Event {
   at_us: Int,
   peer: Side,
   action: Flat<Action>,
-  roles: Roles,             // As the action left them.
-  due_us: Int? = none,      // Only on the first request of a peer that has ask jitter.
-  arrives_us: Int? = none,  // Only as a message is sent on a noisy link. A timeout may yet drop it.
+  roles: Roles,         // As the action left them.
+  due_us: Int? = none,  // Only on the first request of a peer that has ask jitter.
+
+  // A message that's sent on a noisy link has one of these. A timeout may drop it before it
+  // arrives.
+  arrives_us: Int? = none,
+  lost: Bool = false,
 }
+
+pub Event is Json { omits_defaults = true }
 
 pub spec fn is_closing(action: Action) -> Bool { action is :agreed | :heard_rejection | :timed_out }
 
@@ -82,13 +88,21 @@ pub fn Timeline.add_sent(
   peer: Side,
   action: Action,
   roles: Roles,
-  arrives_us: Int,
+  arrives_us: Int?,  // None if it's lost.
   due_us: Int? = none,
 ) {
   proved require action is :asked | :accepted | :rejected | :confirmed
 
-  shown_us: Int? = if script.peer(peer).has_noisy_link() { arrives_us } else { none }
-  @events.push(Event { at_us, peer, action: Flat(action), roles, due_us, arrives_us: shown_us })
+  shown_us = if script.peer(peer).has_noisy_link() { arrives_us } else { none }
+  @events.push(Event {
+    at_us,
+    peer,
+    action: Flat(action),
+    roles,
+    due_us,
+    arrives_us: shown_us,
+    lost: arrives_us is none,
+  })
 }
 
 // Draws and records the peer's next back-off, and returns its delay.
