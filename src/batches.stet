@@ -103,8 +103,9 @@ fn play_next_seeds(found: Run, given: Script) -> List<Outcome> {
 fn save(engineer: Locked, edit tx: Tx, batch: NextBatch, played: List<Outcome>) {
   before = tx.find<Run>(engineer.runs(), batch.run_id) else return
   var after = copy before
-  for outcome in played { after.add(outcome) }
-  _ = tx.insert_all(engineer.outcomes(batch.run_id), played)
+  recorded = played.map(outcome => before.as_recorded(outcome))
+  for outcome in recorded { after.add(outcome) }
+  _ = tx.insert_all(engineer.outcomes(batch.run_id), recorded)
   tx.save(engineer.runs(), before, after)
   if after.status() is :running { queue_next(edit tx, engineer, batch.run_id) }
 }

@@ -76,5 +76,20 @@ pub Migrations is db.Schema {
     // the account's row while it held the engineer's lock, which is the wrong order (access.stet).
     db.step("drop_run_member_key", "alter table run drop constraint run_member_id_fkey")
       .ignorable(),
+
+    // Rows from before these keep a null for the rollbacks that they never counted. An older build
+    // would play a script without its jitter and loss, so it must not start. One that's still
+    // serving can't save a new run's batch, because the rule is in place before the default is.
+    db.step(
+      "add_outcome_losses",
+      "alter table outcome add lost_messages integer not null default 0, add rollbacks integer",
+    ),
+    db.step(
+      "add_run_losses",
+      "alter table run add lost_messages bigint not null default 0, add rollbacks bigint",
+    ),
+    run_rules.adds_up_with_losses,
+    db.step("count_rollbacks", "alter table run alter rollbacks set default 0").block_rollback(),
+    run_rules.starts_counting,
   ]
 }

@@ -138,7 +138,8 @@ test "a lost request stays unanswered, so the other's collides with it" {
     "20 a asked, lost",
     "200 a timed_out",
   ]
-  expect tally_of(given, seed) == Tally { stalls: 1, collisions: 1, longest_us: 200 }
+  expect tally_of(given, seed)
+    == Tally { stalls: 1, collisions: 1, longest_us: 200, lost_messages: 2, rollbacks: 0 }
 }
 
 test "a lost request is forgotten at the timeout" {
@@ -156,7 +157,19 @@ test "a lost request is forgotten at the timeout" {
     ],
   ]
   expect outcomes.of(trace).final_host == :b
-  expect tally_of(given, trace.seed) == Tally { swaps: 1, stalls: 1, longest_us: 200 }
+  expect tally_of(given, trace.seed)
+    == Tally { swaps: 1, stalls: 1, longest_us: 200, lost_messages: 1, rollbacks: 0 }
+}
+
+test "a lost accept is a rollback, as often as the script says" {
+  var given = only_a_asks()
+  given.b.loss_per_million.accept = 100_000
+  tallies = List.filled_by(100_000, seed => tally_of(given, seed))
+  stalled = tallies.count(
+    tally => tally == Tally { stalls: 1, longest_us: 200, lost_messages: 1, rollbacks: 1 }
+  )
+  expect 9500 <= stalled <= 10_500
+  expect tallies.count(tally => tally == Tally { swaps: 1, longest_us: 40 }) == 100_000 - stalled
 }
 
 test "a lost request doesn't start the other's timer" {

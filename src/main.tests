@@ -227,7 +227,8 @@ fn expect_totals(run: Reply, first_seed: Int, seed_count: Int) {
   expect run.int_at("seeds_done") == seed_count and run.int_at("stalled_seeds") == stalls
   expect run.int_at("stalls") == stalls and run.int_at("swaps") == seed_count - stalls
   expect run.int_at("collisions") == all.sum(done => done.collisions())
-  expect run.int_at("longest_us") == 200
+  expect run.int_at("longest_us") == 200 and run.int_at("lost_messages") == 0
+  expect run.int_at("rollbacks") == all.count(done => done.is_rollback())
 }
 
 test "a run plays each of its seeds in the background" {
@@ -237,6 +238,17 @@ test "a run plays each of its seeds in the background" {
     started = post_run(ann, add_script(ann), seed_count, first_seed: 40)
     expect started.status() == 202 and started.text_at("status") == "running"
     expect_totals(when_done(ann, started.int_at("id")), 40, seed_count)
+  })
+}
+
+test "a run counts its lost messages and rollbacks" {
+  with_server(() => {
+    var given = clash
+    given.b.asks_at_us = []
+    given.a.loss_per_million.confirm = 1_000_000
+    ann = join("ann")
+    run = when_done(ann, post_run(ann, add_script(ann, "lossy", given), 100).int_at("id"))
+    for count in ["stalls", "lost_messages", "rollbacks"] { expect run.int_at(count) == 100 }
   })
 }
 
@@ -366,10 +378,13 @@ fn with_half_played_run(scene: fn()) {
         insert into run (member_id, script_id, first_seed, seed_count)
         select member_id, id, 10, 10 from script where id = 1
         """,
-      "insert into outcome values (1, 10, 'a', 1, 0, 0, 2, 80), (1, 11, 'b', 0, 1, 2, 3, 90)",
+      """
+        insert into outcome
+        values (1, 10, 'a', 1, 0, 0, 2, 80, 0, 0), (1, 11, 'b', 0, 1, 2, 3, 90, 6, 2)
+        """,
       """
         update run set seeds_done = 2, stalled_seeds = 1, swaps = 1, rejections = 1, stalls = 2,
-          collisions = 5, longest_us = 90
+          collisions = 5, longest_us = 90, lost_messages = 6, rollbacks = 2
         """,
     ]) is none
 
@@ -377,21 +392,24 @@ fn with_half_played_run(scene: fn()) {
   })
 }
 
-fn store_batch(first_seed: Int = 12, second_seed: Int = 13) -> Sql {
+fn store_batch(first_seed: Int = 12, second_seed: Int = 13, no_rollbacks: Sql = "0") -> Sql {
   """
     insert into outcome
-    values (1, {first_seed}, 'a', 3, 1, 2, 10, 95), (1, {second_seed}, 'a', 4, 3, 0, 20, 70)
+    values (1, {first_seed}, 'a', 3, 1, 2, 10, 95, 3, 1),
+      (1, {second_seed}, 'a', 4, 3, 0, 20, 70, 0, {no_rollbacks})
     """
 }
 
 const count_batch: Sql = """
   update run set seeds_done = 4, stalled_seeds = 2, swaps = 8, rejections = 5, stalls = 4,
-    collisions = 35, longest_us = 95
+    collisions = 35, longest_us = 95, lost_messages = 9, rollbacks = 3
   """
 
 const counted_columns: List<Sql> = [
   "seeds_done", "stalled_seeds", "swaps", "rejections", "stalls", "collisions", "longest_us",
 ]
+
+const loss_columns: List<Sql> = ["lost_messages", "rollbacks"]
 
 test "a batch that adds up is saved, whichever table is written first" {
   statements = each([store_batch(), count_batch], [count_batch, store_batch()])
@@ -400,7 +418,7 @@ test "a batch that adds up is saved, whichever table is written first" {
 
 test "a batch is refused if any of the run's totals is out by one" {
   with_half_played_run(() => {
-    for column in counted_columns {
+    for column in counted_columns + loss_columns {
       for error_size in [-1, 1] {
         slip: Sql = "update run set {column} = {column} + {error_size}"
         expect broken_rule([store_batch(), count_batch, slip]) == "run_adds_up"
@@ -417,6 +435,23 @@ test "a batch is refused if it's only stored, only counted, or isn't the run's n
     expect broken_rule([store_batch(12, 14), count_batch]) == "run_adds_up"
     expect broken_rule([store_batch(11, 12), count_batch]) == "outcome_pkey"
     expect broken_rule([store_batch(8, 9)]) == "outcome_is_in_run"
+  })
+}
+
+test "a new run counts rollbacks from 0, for every one of its seeds" {
+  with_half_played_run(() => {
+    expect broken_rule([store_batch(no_rollbacks: "null"), count_batch]) == "run_adds_up"
+    expect broken_rule(["update run set rollbacks = null"]) == "run_adds_up"
+
+    starts: List<Sql> = ["1, 0", "0, 1", "0, null"]
+    for counts in starts {
+      expect broken_rule([
+        """
+          insert into run (member_id, script_id, first_seed, seed_count, lost_messages, rollbacks)
+          select member_id, id, 0, 5, {counts} from script
+          """,
+      ]) == "run_starts_counting"
+    }
   })
 }
 

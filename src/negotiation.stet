@@ -34,6 +34,13 @@ fn collisions_seen(events: [Event], side: Side) -> Int {
   events.count(event => event.peer == side and event.action.value is :backed_off(_) | :gave_up)
 }
 
+pub fn Negotiation.lost_messages(self) -> Int { @events.count(event => event.lost) }
+
+// It timed out with a swap half done. The peer that accepts is always the first to switch.
+pub fn Negotiation.is_rollback(self) -> Bool {
+  @ending is :timed_out and @events.any(event => event.action.value is :accepted)
+}
+
 // The first event is a request, which shows the same time and roles.
 pub spec fn starts_as_shown(done: Negotiation) -> Bool {
   first = done.events.first() else return false

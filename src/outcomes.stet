@@ -16,6 +16,8 @@ pub data Tally is Json, Row {
   stalls: Int = 0,
   collisions: Int = 0,
   longest_us: Int = 0,
+  lost_messages: Int = 0,
+  rollbacks: Int? = 0,  // None in a run from before they were counted.
 }
 
 pub fn Tally.plus(self, other: Tally) -> Tally {
@@ -25,6 +27,12 @@ pub fn Tally.plus(self, other: Tally) -> Tally {
     stalls: @stalls + other.stalls,
     collisions: @collisions + other.collisions,
     longest_us: max(@longest_us, other.longest_us),
+    lost_messages: @lost_messages + other.lost_messages,
+    rollbacks: if @rollbacks is some(mine) and other.rollbacks is some(theirs) {
+      mine + theirs
+    } else {
+      none
+    },
   }
 }
 
@@ -64,6 +72,8 @@ pub fn of(trace: Trace) -> Outcome {
       stalls: all.count(done => done.ending is :timed_out),
       collisions: all.sum(done => done.collisions()),
       longest_us: all.map(done => done.duration_us()).max() else 0,
+      lost_messages: all.sum(done => done.lost_messages()),
+      rollbacks: all.count(done => done.is_rollback()),
     }),
   }
 }

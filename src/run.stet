@@ -24,6 +24,14 @@ pub fn Run.status(self) -> Status {
   if @seeds_done < @seed_count { :running } else { :done }
 }
 
+// A run from before rollbacks were counted never has a number of them, even for its later seeds.
+pub fn Run.counts_rollbacks(self) -> Bool { @totals.value.rollbacks is not none }
+
+pub fn Run.as_recorded(self, played: Outcome) -> Outcome {
+  if @counts_rollbacks() { return played }
+  Outcome { ..played, tally: Flat(Tally { ..played.tally.value, rollbacks: none }) }
+}
+
 pub fn Run.add(edit self, outcome: Outcome) {
   @seeds_done += 1
   if outcome.tally.value.stalls > 0 { @stalled_seeds += 1 }

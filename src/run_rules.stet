@@ -100,3 +100,46 @@ pub const counts_its_outcomes: db.Step = db.step(
     for each statement execute function check_deleted_outcomes()
     """,
 )
+
+// ## Lost messages and rollbacks
+
+pub const starts_counting: db.Step =
+  db_rules.on_insert("run_starts_counting", "run", "(new.lost_messages, new.rollbacks) = (0, 0)")
+
+// This replaces the check in `adds_up`, to cover both counts. If a run's rollbacks are null, they
+// stay so, and so are all of its outcomes'. Otherwise none of those is.
+pub const adds_up_with_losses: db.Step = db.step(
+  "run_adds_up_with_losses",
+  """
+    create or replace function check_run_adds_up() returns trigger language plpgsql
+    set enable_seqscan = off as $$
+    begin
+      if exists (
+        select from run, lateral (
+          select count(*) as seeds, count(*) filter (where stalls > 0) as stalled_seeds,
+            coalesce(sum(swaps), 0) as swaps, coalesce(sum(rejections), 0) as rejections,
+            coalesce(sum(stalls), 0) as stalls, coalesce(sum(collisions), 0) as collisions,
+            coalesce(sum(lost_messages), 0) as lost_messages,
+            coalesce(sum(rollbacks), 0) as rollbacks, count(rollbacks) as counted_seeds,
+            max(longest_us) as longest_us, max(seed) as last_seed
+          from outcome where run_id = old.id and seed >= old.first_seed + old.seeds_done) added
+        where run.id = old.id and (
+          added.last_seed >= run.first_seed + run.seeds_done
+          or run.seeds_done <> old.seeds_done + added.seeds
+          or run.stalled_seeds <> old.stalled_seeds + added.stalled_seeds
+          or run.swaps <> old.swaps + added.swaps
+          or run.rejections <> old.rejections + added.rejections
+          or run.stalls <> old.stalls + added.stalls
+          or run.collisions <> old.collisions + added.collisions
+          or run.longest_us <> greatest(old.longest_us, added.longest_us)
+          or run.lost_messages <> old.lost_messages + added.lost_messages
+          or run.rollbacks is distinct from old.rollbacks + added.rollbacks
+          or added.counted_seeds <> case when old.rollbacks is null then 0 else added.seeds end)
+      ) then
+        raise check_violation using constraint = 'run_adds_up',
+          message = 'the transaction would break the rule run_adds_up';
+      end if;
+      return null;
+    end $$
+    """,
+)
