@@ -23,7 +23,9 @@ pub fn add_routes(edit router: http.Router<Text>) {
   })
 }
 
-const tally_columns: List<Text> = ["swaps", "rejections", "stalls", "collisions", "longest_us"]
+const tally_columns: List<Text> = [
+  "swaps", "rejections", "stalls", "collisions", "longest_us", "lost_messages", "rollbacks",
+]
 
 fn write_numbers(edit sheet: csv.Writer, numbers: [Int]) {
   for number in numbers { sheet.write_cell("{number}") }
@@ -36,7 +38,9 @@ fn end_with_tally(edit sheet: csv.Writer, tally: Tally) {
     tally.stalls,
     tally.collisions,
     tally.longest_us,
+    tally.lost_messages,
   ])
+  sheet.write_cell(if tally.rollbacks is some(count) { "{count}" } else { "" })
   sheet.end_row()
 }
 
@@ -89,7 +93,7 @@ fn export_outcomes(
     fail error.conflict("The run isn't done yet.", code: "still_running")
   }
 
-  rows = results.matching(engineer.owner(), found.id, search)
+  rows = results.matching(engineer.owner(), found, search)
   var sheet = csv.Writer.for_people(',')
   columns: List<Text> = ["seed", "final_host"]
   sheet.write_row(columns + tally_columns)

@@ -13,7 +13,7 @@ import server/two_worlds
 import ./helpers { clash }
 import ./negotiation { Negotiation }
 import ./outcomes { Outcome }
-import ./script { Backoff, Script }
+import ./script { Backoff, Loss, Script }
 import ./traces
 
 with scenarios
@@ -521,6 +521,42 @@ test "a search finds the seeds that stalled or ran long" {
   })
 }
 
+test "a seed has to match every filter, in the list and in its export" {
+  with_server(() => {
+    var given = clash
+    given.a.loss_per_million = Loss { request: 100_000, accept: 300_000, confirm: 300_000 }
+    ann = join("ann")
+    id = when_done(ann, post_run(ann, add_script(ann, "lossy", given), 80).int_at("id"))
+      .int_at("id")
+    all = all_outcomes(ann, id)
+    for has_lost in [true, false] {
+      of_loss = all.filter(outcome => (outcome.tally.value.lost_messages > 0) == has_lost)
+      expect_found(ann, id, "lost={has_lost}", of_loss)
+      for has_rolled_back in [true, false] {
+        expect_found(
+          ann,
+          id,
+          "stalled=true&lost={has_lost}&rolled_back={has_rolled_back}",
+          of_loss.filter(
+            outcome => outcome.tally.value.stalls > 0
+              and (outcome.tally.value.rollbacks != some(0)) == has_rolled_back
+          ),
+        )
+      }
+    }
+
+    expect ann.get("/runs/{id}/outcomes?lost=1.5").status() == 400
+    expect ann.get("/runs/{id}/outcomes.csv?rolled_back=maybe").status() == 400
+  })
+}
+
+fn expect_found(client: TestClient, run_id: Int, search: Str, wanted: [Outcome]) {
+  expect not wanted.is_empty() and all_outcomes(client, run_id, search) == wanted
+  lines = lines_of(client.get("/runs/{run_id}/outcomes.csv?{search}"))
+  expect lines[1..].map(line => line.cut('|').0.to_int())
+    == wanted.map(outcome => some(outcome.seed))
+}
+
 // ## Exports
 
 fn lines_of(reply: Reply) -> List<Text> {
@@ -528,7 +564,7 @@ fn lines_of(reply: Reply) -> List<Text> {
   csv.rows(reply.body.trim_prefix("\u{feff}"), ',').map(cells => cells.join("|"))
 }
 
-// Every column has a different number, so that none can stand in for another.
+// Each of the first five counts has a different number, so that none can stand in for another.
 fn eventful() -> Script {
   var busy = clash
   busy.backoff = Backoff { first_window_us: 1, max_window_us: 1, max_retries: 4 }
@@ -544,9 +580,9 @@ test "a run's outcomes are exported once it's done" {
       .int_at("id")
     _ = when_done(ann, id)
     expect lines_of(ann.get("/runs/{id}/outcomes.csv")) == [
-      "seed|final_host|swaps|rejections|stalls|collisions|longest_us",
-      "999999999999998|b|1|4|3|5|200",
-      "999999999999999|b|1|4|3|5|200",
+      "seed|final_host|swaps|rejections|stalls|collisions|longest_us|lost_messages|rollbacks",
+      "999999999999998|b|1|4|3|5|200|0|0",
+      "999999999999999|b|1|4|3|5|200|0|0",
     ]
 
     expect lines_of(ann.get("/runs/{id}/outcomes.csv?stalled=false")).size == 1
@@ -555,6 +591,19 @@ test "a run's outcomes are exported once it's done" {
     unfinished = post_run(ann, add_script(ann), 100_000).int_at("id")
     expect ann.get("/runs/{unfinished}/outcomes.csv").text_at("error") == "still_running"
     expect ann.delete("/runs/{unfinished}").status() == 204
+  })
+}
+
+test "both exports end with lost messages and then rollbacks" {
+  with_server(() => {
+    var given = clash
+    given.b.asks_at_us = [1000, 2000]
+    given.a.loss_per_million.confirm = 1_000_000
+    given.b.loss_per_million.request = 1_000_000
+    ann = join("ann")
+    _ = when_done(ann, post_run(ann, add_script(ann, "lossy", given), 2).int_at("id"))
+    expect lines_of(ann.get("/runs/1/outcomes.csv"))[1] == "0|a|0|0|3|0|200|3|1"
+    expect lines_of(ann.get("/runs.csv"))[1] == "lossy|done|1|1|0|2|2|2|0|0|6|0|200|6|2"
   })
 }
 
@@ -567,8 +616,8 @@ test "the runs are exported with their totals, and a script's name can't run as 
       post_run(ann, add_script(ann, `=SUM(1,"2")`, eventful()), 10, first_seed: 7).int_at("id"),
     )
     expect lines_of(ann.get("/runs.csv")) == [
-      "script_name|status|script_id|run_id|first_seed|seed_count|seeds_done|stalled_seeds|swaps|rejections|stalls|collisions|longest_us",
-      `'=SUM(1,"2")|done|2|1|7|10|10|10|10|40|30|50|200`,
+      "script_name|status|script_id|run_id|first_seed|seed_count|seeds_done|stalled_seeds|swaps|rejections|stalls|collisions|longest_us|lost_messages|rollbacks",
+      `'=SUM(1,"2")|done|2|1|7|10|10|10|10|40|30|50|200|0|0`,
     ]
 
     expect lines_of(join("bo").get("/runs.csv")).size == 1
@@ -615,6 +664,7 @@ fn do_work(engineer: TestClient, name: Str, given: Script, seed_count: Int) -> R
 const searches: List<Text> = [
   "/scripts?limit=1", "/runs?limit=1", "/runs?script_id=2",
   "/runs/2/outcomes?stalled=true&order=longest", "/runs/2/outcomes.csv?longer_than_us=100",
+  "/runs/2/outcomes?lost=false&rolled_back=true",
 ]
 
 test "no reply to anyone else depends on what's in an engineer's script or run" {

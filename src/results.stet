@@ -1,4 +1,5 @@
 // The routes for studying a run's outcomes.
+import error
 import sql
 import server/auth { Owner }
 import server/db { Page, Tx }
@@ -8,16 +9,32 @@ import server/row_ids { Id }
 import server/verbs { Verbs }
 import ./access { Outcomes, Runs }
 import ./outcomes { Outcome }
+import ./run { Run }
 import ./runs
 
 pub fn add_routes(edit router: http.Router<Text>) { router.query("GET /runs/:id/outcomes", list) }
 
-pub data Search is http.Query { stalled: Bool? = none, longer_than_us: Int? = none }
+pub data Search is http.Query {
+  stalled: Bool? = none,
+  longer_than_us: Int? = none,
+  lost: Bool? = none,
+  rolled_back: Bool? = none,
+}
 
-pub fn matching(owner: Owner, id: Id<Runs>, search: Search) -> sql.Rows<Outcomes> {
-  var rows = access.outcomes(owner, id)
+pub fn matching(owner: Owner, found: Run, search: Search) -> sql.Rows<Outcomes> {
+  // An empty list would look as if there had been none.
+  if search.rolled_back is not none and not found.counts_rollbacks() {
+    fail error.conflict(
+      "This run is from before rollbacks were counted. Run its script again.",
+      code: "rollbacks_not_counted",
+    )
+  }
+
+  var rows = access.outcomes(owner, found.id)
   if search.stalled is some(is_stalled) { rows = rows.where("(stalls > 0) = {is_stalled}") }
   if search.longer_than_us is some(limit_us) { rows = rows.where("longest_us > {limit_us}") }
+  if search.lost is some(has_lost) { rows = rows.where("(lost_messages > 0) = {has_lost}") }
+  if search.rolled_back is some(has_any) { rows = rows.where("(rollbacks > 0) = {has_any}") }
   rows
 }
 
@@ -38,5 +55,5 @@ fn list(
     :longest => "longest_us desc, seed desc"
   }
 
-  tx.page<Outcome>(matching(engineer.owner(), found.id, search), order, paging.page())
+  tx.page<Outcome>(matching(engineer.owner(), found, search), order, paging.page())
 }
