@@ -1,12 +1,14 @@
 // These tests run the real server beside an empty database, on a simulated network and clock.
 import csv
 import error
-import json
+import json { Json }
 import keys { FakeKeys }
 import sql
 import tasks
 import server/access_test { Customer }
+import server/auth { Owner }
 import server/db { Schema }
+import server/jobs_sql
 import server/scenarios { Reply, TestClient, anonymous, as_user, becomes_true, kill, start, wait }
 import server/test_db
 import server/two_worlds
@@ -621,6 +623,104 @@ test "the runs are exported with their totals, and a script's name can't run as 
     ]
 
     expect lines_of(join("bo").get("/runs.csv")).size == 1
+  })
+}
+
+// ## Work that was saved before jitter and loss
+
+const steps_before_losses = 14
+
+// `clash`, as it was saved then. Run 1 is done, and run 2 has played one of its 5,000 seeds.
+const old_work: Sql = """
+  insert into st_member (id, name, login_name, stamp) values ('old', 'old', 'old', '');
+  insert into script (member_id, name, script) values ('old', 'clash', '\{"first_host": "a",
+    "a": \{"answers": ["accept"], "asks_at_us": [0], "timeout_us": 200, "link_delay_us": 10,
+      "answer_delay_us": 0},
+    "b": \{"answers": ["accept"], "asks_at_us": [0], "timeout_us": 200, "link_delay_us": 20,
+      "answer_delay_us": 0},
+    "backoff": \{"max_retries": 16, "max_window_us": 256, "first_window_us": 16}}');
+  insert into run (member_id, script_id, first_seed, seed_count)
+  values ('old', 1, 0, 1), ('old', 1, 0, 5000);
+  with added as (insert into outcome select id, 0, 'b', 1, 0, 0, 3, 133 from run)
+  update run set seeds_done = 1, swaps = 1, collisions = 3, longest_us = 133
+  """
+
+// The server migrates the old rows as it starts. The scene gets their engineer.
+fn with_old_work(scene: fn(TestClient)) {
+  test_db.run(main, database.Migrations.steps[..steps_before_losses], inserts: [old_work], () => {
+    // Only the server can hash a password, so the old account takes one from a new account.
+    _ = join("new")
+    expect broken_rule([
+      "update st_member set stamp = (select stamp from st_member where name = 'new')",
+    ]) is none
+    login = json.object().put("name", "old").put("password", password_of("new")).finish()
+    scene(as_user("old").with_login(anonymous().post("/login", login)))
+  })
+}
+
+data OldJob is Json { run_id: Int }
+data OldQueue {}
+
+OldQueue is jobs_sql.Queue<Owner> {
+  name = "batches"
+  Value = OldJob
+}
+
+fn queue_old_run() {
+  with db.Pool = db.new_pool(), db.Db = test_db.of_scene() {
+    db.transaction(tx => OldQueue {}.add(edit tx, test_db.owner("old"), OldJob { run_id: 2 }))
+  }
+}
+
+fn expect_clash_totals(run: Reply, rollbacks: Str) {
+  expect run.int_at("swaps") == 4356 and run.int_at("stalls") == 644
+  expect run.int_at("collisions") == 13_907 and run.int_at("lost_messages") == 0
+  expect run.json_at("rollbacks") == rollbacks
+}
+
+test "an old run opens, and doesn't claim that it had no rollbacks" {
+  with_old_work(engineer => {
+    expect json.decode<Script>(engineer.get("/scripts/1").json_at("script")) == clash
+    expect engineer.get("/scripts/1").int_at("script.a.loss_per_million.confirm") == 0
+    for (path, at) in [("/runs/1", ""), ("/runs", "items.0."), ("/runs/1/outcomes", "items.0.")] {
+      reply = engineer.get(path)
+      expect reply.int_at("{at}lost_messages") == 0 and reply.json_at("{at}rollbacks") == "null"
+    }
+
+    expect lines_of(engineer.get("/runs/1/outcomes.csv"))[1] == "0|b|1|0|0|3|133|0|"
+    expect lines_of(engineer.get("/runs.csv"))[1] == "clash|done|1|1|0|1|1|0|1|0|0|3|133|0|"
+    for search in ["rolled_back=true", "rolled_back=false", "lost=true&rolled_back=true"] {
+      for path in ["/runs/1/outcomes", "/runs/1/outcomes.csv", "/runs/2/outcomes"] {
+        refusal = engineer.get("{path}?{search}")
+        expect refusal.status() == 409 and refusal.text_at("error") == "rollbacks_not_counted"
+      }
+    }
+
+    expect join("bo").get("/runs/1/outcomes?rolled_back=true").status() == 404
+  })
+}
+
+test "an old run finishes without counting rollbacks, and a new run of its script counts them" {
+  with_old_work(engineer => {
+    queue_old_run()
+    expect_clash_totals(when_done(engineer, 2), rollbacks: "null")
+    lines = lines_of(engineer.get("/runs/2/outcomes.csv?lost=false"))
+    expect lines.size == 1 + 5000 and lines[1..].all(line => line.ends_with("|0|"))
+
+    id = post_run(engineer, 1, 5000).int_at("id")
+    expect_clash_totals(when_done(engineer, id), rollbacks: "260")
+    expect all_outcomes(engineer, id, "stalled=true&rolled_back=false").size == 384
+  })
+}
+
+test "the database refuses a count of rollbacks for an old run" {
+  with_old_work(_ => {
+    count: Sql = "update run set seeds_done = 2, swaps = 2, collisions = 5 where id = 2"
+    expect broken_rule(["update run set rollbacks = 0"]) == "run_adds_up"
+    expect broken_rule(["insert into outcome values (2, 1, 'b', 1, 0, 0, 2, 90, 0, 0)", count])
+      == "run_adds_up"
+    expect broken_rule(["insert into outcome values (2, 1, 'b', 1, 0, 0, 2, 90, 0, null)", count])
+      is none
   })
 }
 
