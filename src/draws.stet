@@ -47,7 +47,7 @@ pub data Noise { seed: Int, negotiation: Ordinal }
 
 // How long a message takes if no other holds it up, or none if it's lost. Asking again gives the
 // same answer.
-pub fn Noise.transit_us(self, script: Script, from: Side, message: Message) -> Int? {
+pub inline fn Noise.transit_us(self, script: Script, from: Side, message: Message) -> Int? {
   sender = script.peer(from)
   if not sender.has_noisy_link() { return sender.link_delay_us }
 

@@ -36,9 +36,10 @@ fn collisions_seen(events: [Event], side: Side) -> Int {
 
 pub fn Negotiation.lost_messages(self) -> Int { @events.count(event => event.lost) }
 
-// It timed out with a swap half done. The peer that accepts is always the first to switch.
+// It timed out with a swap half done. Only the timeout undoes a switch, so the event before shows
+// it.
 pub fn Negotiation.is_rollback(self) -> Bool {
-  @ending is :timed_out and @events.any(event => event.action.value is :accepted)
+  @ending is :timed_out and @events is [.., before, _] and before.roles != @roles_before
 }
 
 // The first event is a request, which shows the same time and roles.

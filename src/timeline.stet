@@ -68,7 +68,12 @@ pub type Timeline {
   claim keeps_to_windows(@events, @backoff)
   claim @backoffs_by_a == backoffs_in(@events, :a) and @backoffs_by_b == backoffs_in(@events, :b)
 
-pub fn Timeline.new(backoff: Backoff) -> Timeline { Timeline { backoff } }
+pub fn Timeline.new(backoff: Backoff) -> Timeline {
+  // This is room for a swap after a few collisions. Growing to it took a quarter of the time.
+  var events = List<Event>()
+  events.reserve(16)
+  Timeline { backoff, events }
+}
 
 pub fn Timeline.backoffs_by(self, side: Side) -> Size {
   if side is :a { @backoffs_by_a } else { @backoffs_by_b }
