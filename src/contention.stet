@@ -4,10 +4,10 @@ import ./draws { Noise }
 import ./protocol {
   is_contending, keeps_to_handshake, keeps_to_roles, arrivals_due_us, is_quiet, is_unanswered,
   keeps_to_delays, last_by, meets_each_request, no_arrival_is_overdue, no_retry_is_overdue,
-  retry_due_us,
+  retry_due_us, all_arrive_by, keeps_to_link, losses_in,
 }
 import ./roles { Roles }
-import ./script { Script, Side, latest_end_us, latest_start_us }
+import ./script { PeerScript, Script, Side, latest_end_us, latest_start_us }
 import ./timeline { Event, Timeline, has_asked, is_open }
 
 pub type AskTime = Int where 0 <= it <= latest_start_us
@@ -95,14 +95,18 @@ spec fn unanswered_count(peer: Peer) -> Int {
 }
 
 // None of the peer's turns is in the past, and its requests arrive in the order they were sent.
-spec fn is_up_to_date(peer: Peer, now_us: Int, link_delay_us: Int) -> Bool {
+spec fn is_up_to_date(peer: Peer, now_us: Int, sender: PeerScript) -> Bool {
+  slowest_us = sender.link_delay_us + sender.link_jitter_us
   arrivals = peer.arrivals.items()
   (if peer.request is :to_send(at_us) { now_us <= at_us })
-    and (every at_us in arrivals { now_us <= at_us <= now_us + link_delay_us })
+    and (every at_us in arrivals { now_us <= at_us <= now_us + slowest_us })
     and every i in 0..arrivals.size {
       every j in i..arrivals.size { arrivals[i] <= arrivals[j] }
     }
 }
+
+// When the last of the requests that have been sent to this peer arrives, or now if they all have.
+spec fn clear_at_us(peer: Peer, now_us: Int) -> Int { peer.arrivals.items().last() else now_us }
 
 // Returns none if no request is heard before the deadline.
 pub fn contend(
@@ -134,6 +138,13 @@ pub fn contend(
 
   claim keeps_to_roles(timeline.events, roles) and keeps_to_handshake(timeline.events, script)
   claim every event in timeline.events { event.roles == roles and event.at_us < deadline_us }
+  claim keeps_to_link(timeline.events, script)
+  claim if result is some(heard) {
+    losses_in(timeline.events) == 0
+      and all_arrive_by(timeline.events, :a, heard.at_us, script)
+      and all_arrive_by(timeline.events, :b, heard.at_us, script)
+  }
+
   claim if timeline.events.first() is some(first) { is_first_ask(first, entrant_a, entrant_b) }
   claim if result is some(heard) {
     timeline.events.last() is some(last)
@@ -161,8 +172,13 @@ pub fn contend(
     invariant keeps_to_handshake(timeline.events, script)
     invariant every event in timeline.events { event.roles == roles and event.at_us < deadline_us }
     invariant if timeline.events.last() is some(last) {
-      is_up_to_date(a, last.at_us, script.b.link_delay_us)
-        and is_up_to_date(b, last.at_us, script.a.link_delay_us)
+      is_up_to_date(a, last.at_us, script.b) and is_up_to_date(b, last.at_us, script.a)
+    }
+
+    invariant keeps_to_link(timeline.events, script)
+    invariant if timeline.events.last() is some(last) {
+      all_arrive_by(timeline.events, :a, clear_at_us(b, last.at_us), script)
+        and all_arrive_by(timeline.events, :b, clear_at_us(a, last.at_us), script)
     }
 
     invariant is_contending(timeline.events)
@@ -172,9 +188,10 @@ pub fn contend(
       identical(a, Peer(:a, entrant_a)) and identical(b, Peer(:b, entrant_b))
     }
 
-    // Each request that's unanswered is matched by one on the link. So when one is heard, it was
-    // the only one, and its sender isn't backing off.
-    invariant a.arrivals.size + b.arrivals.size == unanswered_count(a) + unanswered_count(b)
+    // Each request that's unanswered is matched by one that's on the link or was lost. So when one
+    // is heard, it was the only one, none was lost, and its sender isn't backing off.
+    invariant a.arrivals.size + b.arrivals.size + losses_in(timeline.events)
+      == unanswered_count(a) + unanswered_count(b)
 
     (side, turn) = try first_of(a.next_turn(), b.next_turn())
     at_us = turn.at_us
@@ -187,13 +204,9 @@ pub fn contend(
       entrant = if side is :a { entrant_a } else { entrant_b }
       due_us = if retry == 0 { entrant.due_us } else { none }
       edit receiver = if side is :a { b } else { a }
-      arrives_us: Int? = if noise.transit_us(script, side, :request(retry)) is some(transit_us) {
-        receiver.await_request(at_us + transit_us)
-      } else {
-        none
-      }
-
-      timeline.add_sent(script, at_us, side, :asked, roles, arrives_us, due_us)
+      behind_us = receiver.arrivals.last() else at_us
+      sent = timeline.send(script, noise, at_us, side, :request(retry), roles, behind_us, due_us)
+      if sent is some(arrives_us) { receiver.arrivals.push_back(arrives_us) }
     } else if peer.request is :unanswered {
       peer.arrivals.pop_front()
       peer.collide(at_us, roles, edit timeline)
@@ -202,13 +215,6 @@ pub fn contend(
       return Heard { by: side, at_us }
     }
   }
-}
-
-// Returns when the request will arrive. One that would overtake another arrives just after it.
-fn Peer.await_request(edit self, soonest_us: Int) -> Int {
-  arrives_us = max(soonest_us, @arrivals.last() else soonest_us)
-  @arrivals.push_back(arrives_us)
-  arrives_us
 }
 
 fn Peer.collide(edit self, at_us: Int, roles: Roles, edit timeline: Timeline) {

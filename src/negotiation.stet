@@ -2,7 +2,10 @@
 import json { Json }
 import ./contention { AskTime, Entrant, Heard }
 import ./draws { Message, Noise }
-import ./protocol { keeps_to_handshake, keeps_to_roles, keeps_to_delays, meets_each_request }
+import ./protocol {
+  keeps_to_handshake, keeps_to_roles, keeps_to_delays, keeps_to_link, losses_in, all_arrive_by,
+  arrival_us, is_quiet, meets_each_request,
+}
 import ./roles { Roles, are_opposite }
 import ./script { Answer, Script, Side, latest_end_us }
 import ./timeline { Action, Event, Timeline, has_asked, is_open, keeps_to_windows }
@@ -83,11 +86,29 @@ pub spec fn swaps_only_by_consent(done: Negotiation) -> Bool {
     and accept.peer != confirm.peer
 }
 
+// Until the last event, the roles never come back to the old ones once a peer has switched.
+pub spec fn stays_switched(done: Negotiation) -> Bool {
+  done.events.size >= 2
+    and last_shows_any_switch(done.events[..done.events.size - 1], done.roles_before)
+}
+
+spec fn last_shows_any_switch(events: [Event], agreed: Roles) -> Bool {
+  last = events.last() else return false
+  last.roles != agreed or every event in events { event.roles == agreed }
+}
+
 // Nobody is left hanging, and nothing times out early.
 pub spec fn keeps_to_timeouts(done: Negotiation, script: Script) -> Bool {
   took_us = done.ended_us - done.started_us
   took_us <= max(script.a.timeout_us, script.b.timeout_us)
     and (done.ending is not :timed_out or took_us >= min(script.a.timeout_us, script.b.timeout_us))
+}
+
+// A lost message never leaves a swap half done, or a peer waiting for ever.
+pub spec fn times_out_after_loss(done: Negotiation) -> Bool {
+  if losses_in(done.events) > 0 {
+    done.ending is :timed_out and done.roles_after == done.roles_before
+  }
 }
 
 // What a peer would do in the next negotiation.
@@ -119,6 +140,10 @@ pub fn negotiate(
   }
 
   claim if result is some(done) { starts_as_shown(done) and swaps_only_by_consent(done) }
+  claim if result is some(done) { stays_switched(done) }
+  claim if result is some(done) {
+    keeps_to_link(done.events, script) and times_out_after_loss(done)
+  }
 
   claim if result is some(done) {
     a.entrant.asks_at_us == some(done.started_us) or b.entrant.asks_at_us == some(done.started_us)
@@ -183,6 +208,13 @@ fn first_arrival_us(script: Script, noise: Noise, from: Side, asks_us: AskTime?)
 // A peer's timer starts when it first asks or a request first reaches it, which may be never. In a
 // tie, a's is first.
 fn first_timer(script: Script, noise: Noise, a_asks_us: AskTime?, b_asks_us: AskTime?) -> Timer? {
+  claim (result is none) == (a_asks_us is none and b_asks_us is none)
+  claim if result is some(timer) and earliest(a_asks_us, b_asks_us) is some(started_us) {
+    min(script.a.timeout_us, script.b.timeout_us)
+      <= timer.ends_us - started_us
+      <= max(script.a.timeout_us, script.b.timeout_us)
+  }
+
   a_ends_us = earliest(a_asks_us, first_arrival_us(script, noise, :b, b_asks_us))
     .map(starts_us => starts_us + script.a.timeout_us)
   b_ends_us = earliest(b_asks_us, first_arrival_us(script, noise, :a, a_asks_us))
@@ -195,9 +227,81 @@ fn first_timer(script: Script, noise: Noise, a_asks_us: AskTime?, b_asks_us: Ask
 
 type Link { roles: Roles, deadline_us: Int, noise: Noise, timeline: Timeline }
 
+// The events end with a swap or a rejection, at this time and in the roles that go with it.
+spec fn is_settled(
+  events: [Event],
+  ending: Ending,
+  ended_us: Int,
+  before: Roles,
+  after: Roles,
+) -> Bool {
+  [.., accept, confirm, last] = events else return false
+  earlier = events[..events.size - 1]
+  last.at_us == ended_us
+    and last.roles == after
+    and is_open(earlier)
+    and last_shows_any_switch(earlier, before)
+    and if ending is :swapped {
+      after == Roles { a: before.b, b: before.a }
+        and accept.action.value is :accepted
+        and confirm.action.value is :confirmed
+        and last.action.value is :agreed
+        and accept.peer != confirm.peer
+    } else {
+      after == before and last.action.value is :heard_rejection
+    }
+}
+
+// Nothing follows the last event before the deadline.
+spec fn is_stuck(last: Event, deadline_us: Int, script: Script) -> Bool {
+  last.at_us < deadline_us and match last.action.value {
+    :heard_request => deadline_us <= last.at_us + script.peer(last.peer).answer_delay_us
+    :ignored => true
+    :accepted | :rejected | :confirmed => last.lost or deadline_us <= arrival_us(last, script)
+    else => false
+  }
+}
+
 // Plays out the answer to a request. Returns none if that isn't settled before the deadline.
 fn Link.handshake(edit self, script: Script, heard: Heard, answer: Answer) -> (Ending, Int)? {
-  proved require heard.at_us <= latest_end_us
+  proved require heard.at_us < @deadline_us <= latest_end_us and are_opposite(@roles)
+  proved require keeps_to_delays(@timeline.events) and meets_each_request(@timeline.events, script)
+  proved require keeps_to_roles(@timeline.events, @roles)
+  proved require keeps_to_handshake(@timeline.events, script)
+  proved require keeps_to_link(@timeline.events, script)
+  proved require is_quiet(@timeline.events, script) and is_open(@timeline.events)
+  proved require @timeline.events.last() is some(last)
+    and last.action.value is :heard_request
+    and last.peer == heard.by
+    and last.at_us == heard.at_us
+  proved require every event in @timeline.events { event.roles == @roles }
+  proved require losses_in(@timeline.events) == 0
+    and all_arrive_by(@timeline.events, :a, heard.at_us, script)
+    and all_arrive_by(@timeline.events, :b, heard.at_us, script)
+
+  // It keeps each of those rules, so the proof of `negotiate` needn't follow every path through it.
+  claim @deadline_us == old @deadline_us and @timeline.backoff == old @timeline.backoff
+  claim keeps_to_delays(@timeline.events) and meets_each_request(@timeline.events, script)
+  claim keeps_to_roles(@timeline.events, old @roles)
+  claim keeps_to_handshake(@timeline.events, script)
+  claim keeps_to_link(@timeline.events, script)
+  claim is_quiet(@timeline.events, script)
+  claim @timeline.events.first() == (old @timeline.events).first()
+  claim has_asked(@timeline.events, :a) == has_asked(old @timeline.events, :a)
+  claim has_asked(@timeline.events, :b) == has_asked(old @timeline.events, :b)
+  claim if result is none {
+    @timeline.events.last() is some(last)
+      and is_stuck(last, @deadline_us, script)
+      and is_open(@timeline.events)
+      and last_shows_any_switch(@timeline.events, old @roles)
+  }
+
+  claim if result is some((ending, ended_us)) {
+    ending is not :timed_out
+      and ended_us < @deadline_us
+      and losses_in(@timeline.events) == 0
+      and is_settled(@timeline.events, ending, ended_us, old @roles, @roles)
+  }
 
   (answerer, asker) = (heard.by, heard.by.other())
   answered_us = heard.at_us + script.peer(answerer).answer_delay_us
@@ -221,18 +325,11 @@ fn Link.handshake(edit self, script: Script, heard: Heard, answer: Answer) -> (E
 // Returns when the message will arrive, or none if it's lost or the deadline comes first. Nothing
 // else is on the link once a request has been heard, so there's nothing for it to overtake.
 fn Link.send(edit self, script: Script, at_us: Int, peer: Side, message: Message) -> Int? {
+  proved require @deadline_us <= latest_end_us
+
   if at_us >= @deadline_us { return none }
   if message is :accept | :confirm { @roles.switch(peer) }
-  arrives_us = @noise.transit_us(script, peer, message).map(transit_us => at_us + transit_us)
-  @timeline.add_sent(script, at_us, peer, sending(message), @roles, arrives_us)
-  arrives_us
-}
-
-table sending(message: Message) -> Action {
-  :request(_) => :asked
-  :accept     => :accepted
-  :reject     => :rejected
-  :confirm    => :confirmed
+  @timeline.send(script, @noise, at_us, peer, message, @roles, behind_us: at_us)
 }
 
 // Returns false, and does nothing, if the deadline comes first.

@@ -2,7 +2,8 @@
 import format { Flat }
 import json { Json }
 import sql { Row }
-import ./negotiation { Negotiation, ends_as_shown }
+import ./negotiation { Negotiation, changes_only_by_swap, ends_as_shown, stays_switched }
+import ./protocol { losses_in }
 import ./roles { are_opposite }
 import ./script { Side }
 import ./timeline { Action }
@@ -42,9 +43,19 @@ spec fn closed_by(all: [Negotiation], action: Action) -> Int {
   all.count(done => done.events.last() is some(last) and last.action.value == action)
 }
 
+// It timed out, and one of its events shows a peer in a role that wasn't the agreed one.
+spec fn undoes_a_switch(done: Negotiation) -> Bool {
+  done.events.last() is some(last)
+    and last.action.value is :timed_out
+    and any event in done.events { event.roles != done.roles_before }
+}
+
 pub fn of(trace: Trace) -> Outcome {
   proved require are_opposite(trace.final_roles)
-  proved require every done in trace.negotiations { ends_as_shown(done) }
+  proved require every done in trace.negotiations {
+    ends_as_shown(done) and changes_only_by_swap(done) and stays_switched(done)
+  }
+
   claim result.seed == trace.seed
   claim (if result.final_host is :a { trace.final_roles.a } else { trace.final_roles.b }) is :host
 
@@ -52,6 +63,11 @@ pub fn of(trace: Trace) -> Outcome {
   claim result.tally.value.swaps == closed_by(trace.negotiations, :agreed)
   claim result.tally.value.rejections == closed_by(trace.negotiations, :heard_rejection)
   claim result.tally.value.stalls == closed_by(trace.negotiations, :timed_out)
+
+  // The other two counts are of what its events show.
+  claim result.tally.value.lost_messages == trace.negotiations.sum(done => losses_in(done.events))
+  claim result.tally.value.rollbacks is some(count)
+    and count == trace.negotiations.count(undoes_a_switch)
 
   // A search for long negotiations misses none, and finds only those that are there.
   claim every done in trace.negotiations {

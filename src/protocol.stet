@@ -4,6 +4,66 @@ import ./roles { Role, Roles }
 import ./script { Script, Side }
 import ./timeline { Event, backoffs_in }
 
+// ## The link
+
+pub spec fn is_sending(event: Event) -> Bool {
+  event.action.value is :asked | :accepted | :rejected | :confirmed
+}
+
+// When the message that this event sends is due, if it isn't lost.
+pub spec fn arrival_us(event: Event, script: Script) -> Int {
+  delay_us = if event.peer is :a { script.a.link_delay_us } else { script.b.link_delay_us }
+  event.arrives_us else (event.at_us + delay_us)
+}
+
+// A message is only lost if its kind may be, and always is if its kind must be. Any other takes
+// from its link delay to that plus its jitter, and shows when it arrives if the link has jitter or
+// loss.
+pub spec fn shows_right_fate(event: Event, script: Script) -> Bool {
+  opaque
+  sender = if event.peer is :a { script.a } else { script.b }
+  loss = sender.loss_per_million
+  chance = match event.action.value {
+    :asked => loss.request
+    :accepted => loss.accept
+    :rejected => loss.reject
+    :confirmed => loss.confirm
+    else => return not event.lost and event.arrives_us is none
+  }
+
+  if event.lost { return chance > 0 and event.arrives_us is none }
+  is_noisy = sender.link_jitter_us + loss.request + loss.accept + loss.reject + loss.confirm > 0
+  takes_us = arrival_us(event, script) - event.at_us
+  chance < 1_000_000
+    and (event.arrives_us is not none) == is_noisy
+    and sender.link_delay_us <= takes_us <= sender.link_delay_us + sender.link_jitter_us
+}
+
+// Each message that the peer has sent is lost, or is due by this time.
+pub spec fn all_arrive_by(events: [Event], from: Side, by_us: Int, script: Script) -> Bool {
+  every event in events {
+    if event.peer == from and is_sending(event) and not event.lost {
+      arrival_us(event, script) <= by_us
+    }
+  }
+}
+
+pub spec fn never_overtakes(earlier: [Event], event: Event, script: Script) -> Bool {
+  if is_sending(event) and not event.lost {
+    all_arrive_by(earlier, event.peer, arrival_us(event, script), script)
+  }
+}
+
+pub spec fn keeps_to_link(events: [Event], script: Script) -> Bool {
+  last = events.last() else return true
+  earlier = events[..events.size - 1]
+  keeps_to_link(earlier, script)
+    and shows_right_fate(last, script)
+    and never_overtakes(earlier, last, script)
+}
+
+pub spec fn losses_in(events: [Event]) -> Int { events.count(event => event.lost) }
+
 // ## Back-offs
 
 pub spec fn last_by(events: [Event], side: Side) -> Event? {
@@ -49,8 +109,8 @@ pub spec fn is_arrival(event: Event) -> Bool {
 pub spec fn arrivals_due_us(events: [Event], to: Side, script: Script) -> [Int] {
   last = events.last() else return []
   due = arrivals_due_us(events[..events.size - 1], to, script)
-  if last.peer != to and last.action.value is :asked {
-    due + [last.at_us + if to is :b { script.a.link_delay_us } else { script.b.link_delay_us }]
+  if last.peer != to and last.action.value is :asked and not last.lost {
+    due + [arrival_us(last, script)]
   } else if last.peer == to and is_arrival(last) and due.size > 0 {
     due[1..]
   } else {
@@ -63,8 +123,8 @@ pub spec fn no_arrival_is_overdue(events: [Event], at_us: Int, script: Script) -
     and (if arrivals_due_us(events, :b, script).first() is some(due_us) { at_us <= due_us })
 }
 
-// A request arrives one link delay after it's sent. If the peer's own is unanswered, it backs off,
-// or gives up if it has used its retries. Otherwise it hears the request.
+// A request that isn't lost arrives when it's due, and in its turn. If the peer's own is
+// unanswered, it backs off, or gives up if it has used its retries. Otherwise it hears the request.
 pub spec fn honors_requests(earlier: [Event], event: Event, script: Script) -> Bool {
   is_collision = is_unanswered(earlier, event.peer)
   has_retries = backoffs_in(earlier, event.peer) < script.backoff.max_retries
@@ -122,12 +182,14 @@ pub spec fn keeps_to_roles(events: [Event], agreed: Roles) -> Bool {
 // ## The handshake
 
 // Once a request is heard, each step is followed on time by the next, unless a timeout comes first.
+// Only a timeout can follow a message that's lost.
 pub spec fn follows(last: Event, event: Event, script: Script) -> Bool {
   action = event.action.value
   sender = if last.peer is :a { script.a } else { script.b }
   gap_us = event.at_us - last.at_us
-  is_delivered = event.peer != last.peer and gap_us == sender.link_delay_us
-  is_cut_off = action is :timed_out and gap_us <= sender.link_delay_us
+  is_delivered =
+    not last.lost and event.peer != last.peer and event.at_us == arrival_us(last, script)
+  is_cut_off = action is :timed_out and (last.lost or event.at_us <= arrival_us(last, script))
   match last.action.value {
     :asked | :backed_off(_) | :gave_up => action is :asked | :timed_out or is_arrival(event)
     :heard_request => match action {

@@ -2,8 +2,10 @@
 import format { Flat }
 import json { Json }
 import random { Rng }
+import ./draws { Message, Noise }
+import ./protocol { arrival_us, shows_right_fate }
 import ./roles { Roles }
-import ./script { Backoff, Script, Side }
+import ./script { Backoff, Script, Side, latest_end_us }
 import ./waits { Wait, is_in_window }
 
 pub type Action =
@@ -85,29 +87,61 @@ pub fn Timeline.add(edit self, at_us: Int, peer: Side, action: Action, roles: Ro
   @events.push(Event { at_us, peer, action: Flat(action), roles })
 }
 
-// Records that a peer sent a message. What becomes of it is only shown if its link is noisy.
-pub fn Timeline.add_sent(
+table sending(message: Message) -> Action {
+  :request(_) => :asked
+  :accept     => :accepted
+  :reject     => :rejected
+  :confirm    => :confirmed
+}
+
+// Draws and records what becomes of a message. Returns when it will arrive, or none if it's lost.
+// If it would overtake the peer's last one, which arrives at `behind_us`, it arrives then too.
+pub fn Timeline.send(
   edit self,
   script: Script,
+  noise: Noise,
   at_us: Int,
   peer: Side,
-  action: Action,
+  message: Message,
   roles: Roles,
-  arrives_us: Int?,  // None if it's lost.
+  behind_us: Int,
   due_us: Int? = none,
-) {
-  proved require action is :asked | :accepted | :rejected | :confirmed
+) -> Int? {
+  proved require at_us <= latest_end_us
+  proved require behind_us
+    <= at_us + script.peer(peer).link_delay_us + script.peer(peer).link_jitter_us
+  claim @backoff == old @backoff
+    and @backoffs_by_a == old @backoffs_by_a
+    and @backoffs_by_b == old @backoffs_by_b
+  claim @events.last() is some(sent)
+    and @events == old @events + [sent]
+    and sent.at_us == at_us
+    and sent.peer == peer
+    and sent.roles == roles
+    and sent.action.value == sending(message)
+    and shows_right_fate(sent, script)
+    and sent.lost == (result is none)
+    and if result is some(arrives_us) { arrives_us == arrival_us(sent, script) }
+  claim if result is some(arrives_us) {
+    behind_us <= arrives_us
+      and at_us
+        < arrives_us
+        <= at_us + script.peer(peer).link_delay_us + script.peer(peer).link_jitter_us
+  }
 
-  shown_us = if script.peer(peer).has_noisy_link() { arrives_us } else { none }
+  arrives_us =
+    noise.transit_us(script, peer, message).map(takes_us => max(at_us + takes_us, behind_us))
   @events.push(Event {
     at_us,
     peer,
-    action: Flat(action),
+    action: Flat(sending(message)),
     roles,
     due_us,
-    arrives_us: shown_us,
+    arrives_us: if script.peer(peer).has_noisy_link() { arrives_us } else { none },
     lost: arrives_us is none,
   })
+
+  arrives_us
 }
 
 // Draws and records the peer's next back-off, and returns its delay.

@@ -3,9 +3,11 @@ import ./contention { AskTime, Entrant }
 import ./draws { Noise }
 import ./negotiation {
   Intent, Negotiation, changes_only_by_swap, ends_as_shown, keeps_to_timeouts, starts_as_shown,
-  swaps_only_by_consent,
+  stays_switched, swaps_only_by_consent, times_out_after_loss,
 }
-import ./protocol { keeps_to_handshake, keeps_to_roles, keeps_to_delays, meets_each_request }
+import ./protocol {
+  keeps_to_handshake, keeps_to_roles, keeps_to_delays, keeps_to_link, meets_each_request,
+}
 import ./roles { Roles, are_opposite }
 import ./script {
   Script, Side, latest_due_us, latest_start_us, max_negotiation_us, max_negotiations,
@@ -84,8 +86,13 @@ pub fn play(script: Script, seed: Seed) -> Trace uses nothing {
   }
 
   claim every done in result.negotiations {
-    keeps_to_handshake(done.events, script) and swaps_only_by_consent(done)
+    keeps_to_handshake(done.events, script) and swaps_only_by_consent(done) and stays_switched(done)
   }
+
+  // Messages keep to their delay and jitter, and to their order. Losing one always leads to a
+  // timeout.
+  claim every done in result.negotiations { keeps_to_link(done.events, script) }
+  claim every done in result.negotiations { times_out_after_loss(done) }
 
   // However a negotiation ends, it leaves one host and one device.
   claim every done in result.negotiations { are_opposite(done.roles_after) }
