@@ -6,7 +6,7 @@ import sha256 { Sha256 }
 import ./dice { Dice }
 import ./helpers { clash, told }
 import ./outcomes
-import ./script { Answer, Backoff, Micros, PeerScript, Script, Side }
+import ./script { Answer, Backoff, Loss, Micros, PeerScript, Script, Side }
 import ./traces { Seed }
 
 const hour_us = 3_600_000_000
@@ -89,11 +89,40 @@ test "5,000 scripts of every scale give the traces and outcomes that they always
     trace = traces.play(some_script(edit dice), dice.below(largest_seed + 1))
     outcome = outcomes.of(trace)
     hash.add(json.encode(trace.negotiations))
-    hash.add(json.encode(outcome).cut_text(`,"lost_messages":0,`).0 + "}")  // The first counts.
+    hash.add(json.encode(outcome).cut_text(`,"lost_messages":0,`).0 + "}")  // As it was pinned.
     collisions += outcome.tally.value.collisions
   }
 
   expect collisions == 22_049
   expect codec.hex(hash.digest())
     == "c31dbf15f07723c4ab9ceee701196805e522dadacf0f07238cbacd0a6676205d"
+}
+
+fn add_noise(edit peer: PeerScript, edit dice: Dice) {
+  peer.ask_jitter_us = dice.below(2 * peer.link_delay_us)
+  peer.link_jitter_us = dice.below(2 * peer.link_delay_us)
+  peer.loss_per_million = Loss {
+    request: dice.below(100_000),
+    accept: dice.below(300_000),
+    reject: dice.below(300_000),
+    confirm: dice.below(300_000),
+  }
+}
+
+test "5,000 scripts with jitter and loss give the traces and outcomes that they always have" {
+  var dice = Dice(1, 0), hash = Sha256(), lost_messages = 0
+  for _ in 0..5000 {
+    var given = some_script(edit dice)
+    add_noise(edit given.a, edit dice)
+    add_noise(edit given.b, edit dice)
+    trace = traces.play(given, dice.below(largest_seed + 1))
+    outcome = outcomes.of(trace)
+    hash.add(json.encode(trace.negotiations))
+    hash.add(json.encode(outcome))
+    lost_messages += outcome.tally.value.lost_messages
+  }
+
+  expect lost_messages == 4731
+  expect codec.hex(hash.digest())
+    == "ac021d3f0cc38b1e23186d0ccafd70e301e56c543243acbba53fa7506ba55e72"
 }

@@ -18,9 +18,37 @@ def check_largest_run(ann, script, run):
     assert ann.call("GET", f"{script}/traces/{longest['seed']}")["outcome"] == longest
 
 
-def add_largest_script(engineer):
+def check_largest_lossy_run(ann):
+    a = {"asks_at_us": [0], "link_delay_us": 10, "timeout_us": 200}
+    b = {"link_delay_us": 20, "timeout_us": 200, "loss_per_million": {"accept": 100_000}}
+    run = ann.start_run(ann.add_script(a, {"first_window_us": 16, "max_window_us": 256}, b), 100_000)
+    totals = ann.when_done(run)
+    assert 9500 <= totals["stalls"] <= 10_500 and totals["swaps"] == 100_000 - totals["stalls"]
+    assert totals["lost_messages"] == totals["rollbacks"] == totals["stalls"]
+
+    def exported(search):
+        return list(csv.DictReader(io.StringIO(ann.send("GET", f"{run}/outcomes.csv?{search}"))))
+
+    def listed(search):
+        seeds, after = [], ""
+        while after is not None:
+            page = ann.call("GET", f"{run}/outcomes?limit=1000&after={after}&{search}")
+            seeds += [outcome["seed"] for outcome in page["items"]]
+            after = page.get("next")
+        return seeds
+
+    stalled = [row for row in exported("") if row["stalls"] == "1"]
+    assert len(stalled) == totals["stalls"]
+    assert all(row["lost_messages"] == row["rollbacks"] == "1" for row in stalled)
+    for search in ["lost=true", "rolled_back=true"]:
+        assert exported(search) == stalled, search
+        assert listed(search) == [int(row["seed"]) for row in stalled], search
+    assert listed("lost=false&rolled_back=true") == exported("lost=false&rolled_back=true") == []
+
+
+def add_largest_script(engineer, **noise):
     # With a window of 1 there's no choice of delay, so every retry collides.
-    peer = {"asks_at_us": [0] * 100, "link_delay_us": 1, "timeout_us": 3_600_000_000}
+    peer = {"asks_at_us": [0] * 100, "link_delay_us": 1, "timeout_us": 3_600_000_000, **noise}
     return engineer.add_script(peer, {"first_window_us": 1, "max_window_us": 1, "max_retries": 100})
 
 
@@ -30,6 +58,13 @@ def check_largest_trace(ann):
     trace = ann.call("GET", f"{script}/traces/0")
     assert sum(len(each["events"]) for each in trace["negotiations"]) == 100 * 405
     assert ann.when_done(run)["collisions"] == 500 * 100 * 101
+
+
+def check_largest_noisy_trace(ann):
+    # No accept is ever sent, so nothing is lost, but every request has its fate drawn and shown.
+    script = add_largest_script(ann, loss_per_million={"accept": 1})
+    negotiations = ann.call("GET", f"{script}/traces/0")["negotiations"]
+    assert sum("arrives_us" in event for each in negotiations for event in each["events"]) == 100 * 202
 
 
 def check_small_run_beside_costly_ones(ann, script):
@@ -61,7 +96,9 @@ try:
     wait_until("the server is up again", is_up)
 
     check_largest_run(ann, script, run)
+    check_largest_lossy_run(ann)
     check_largest_trace(ann)
+    check_largest_noisy_trace(ann)
     check_small_run_beside_costly_ones(ann, script)
 finally:
     server.terminate()

@@ -35,9 +35,9 @@ class Client:
     def call(self, method, path, body=None):
         return json.loads(self.send(method, path, body))
 
-    def add_script(self, peer, backoff):
-        """Both peers follow `peer`. Returns the script's path."""
-        script = {"a": peer, "b": peer, "backoff": backoff}
+    def add_script(self, peer, backoff, b=None):
+        """Both peers follow `peer`, unless `b` is given. Returns the script's path."""
+        script = {"a": peer, "b": b or peer, "backoff": backoff}
         return f"/scripts/{self.call('POST', '/scripts', {'name': 'mine', 'script': script})['id']}"
 
     def start_run(self, script, seed_count):
