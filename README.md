@@ -14,7 +14,8 @@ Build it with `stet build`, and give it a Postgres database, version 14 or later
 
 To try it on a development database instead, run `kit/bin/with-database tmp/main`. It listens on
 127.0.0.1:8080, unless you set HOST and PORT. HOSTS lists the names that it answers to. Several
-copies can share a database.
+copies can share a database. When you upgrade from a build that has no jitter or loss, stop its
+copies first, since they'd play scripts without those. It won't start on the upgraded database.
 
     TOKEN=$(curl -s 127.0.0.1:8080/join --json '{"name": "ann", "password": "correct horse staple"}' |
       python3 -c 'import json, sys; print(json.load(sys.stdin)["token"])')
@@ -36,11 +37,14 @@ Times are whole microseconds, up to an hour. A field with no default is required
 | Field | Meaning | Default |
 |-|-|-|
 | `first_host` | `"a"` or `"b"` | `"a"` |
-| `a`, `b` | Each peer, with the next five fields | |
+| `a`, `b` | Each peer, with the next eight fields | |
 | `.asks_at_us` | When it asks to swap: up to 100 times, earliest first | `[]` |
+| `.ask_jitter_us` | Each ask falls due from 0 to this much later than it's listed | 0 |
 | `.answers` | `"accept"`, `"reject"` or `"ignore"` for each request that it hears, in turn. The last repeats | `["accept"]` |
 | `.answer_delay_us` | How long it takes to answer | 0 |
 | `.link_delay_us` | How long its messages take to arrive, at least 1 | |
+| `.link_jitter_us` | Each of its messages takes from 0 to this much longer, but never overtakes another | 0 |
+| `.loss_per_million` | The chance that its `request`, `accept`, `reject` or `confirm` is lost, each up to 1,000,000, as in `{"confirm": 5000}` | 0 for each |
 | `.timeout_us` | How long it lets a negotiation last, from when it first asks or gets a request | |
 | `backoff.first_window_us` | The window after the first collision | |
 | `backoff.max_window_us` | The cap on the window | |
@@ -56,7 +60,12 @@ A negotiation goes like this. The words in code are the `action`s of a trace's e
 4. A peer switches role as it accepts. The asker switches when that arrives, and replies
    (`confirmed`). When the reply arrives, the new roles are `agreed`.
 5. If either peer's timer runs out first, both go back to the roles that they last agreed on
-   (`timed_out`). That's a *stall*.
+   (`timed_out`). That's a *stall*, and if a peer had already switched, it's also a *rollback*.
+
+If a peer has link jitter or any loss, each of its `asked`, `accepted`, `rejected` and `confirmed`
+events has either `"lost": true` or `arrives_us`, which is when the message will arrive unless a
+timeout drops it first. If it has ask jitter, its first `asked` in each negotiation has `due_us`.
+A seed draws the same back-off delays with and without these fields, so you can compare the two.
 
 ## Routes
 All but the first row need the token. A list gives `items`, and a `next` to send back as `?after=`.
@@ -71,17 +80,27 @@ All but the first row need the token. A list gives `items`, and a `next` to send
 | `POST /scripts/:id/runs` | Play `seed_count` seeds in the background, from `first_seed` (default 0) |
 | `GET /runs` | List the runs. Takes `?script_id=` |
 | `GET /runs/:id`, `DELETE /runs/:id` | Show a run's progress and totals, or stop and delete it |
-| `GET /runs/:id/outcomes` | Each seed's swaps, rejections, stalls, collisions and longest negotiation. Takes `?stalled=true`, `?longer_than_us=` and `?order=longest` |
-| `GET /runs/:id/outcomes.csv` | A row for each seed of a finished run. Takes the same two filters |
+| `GET /runs/:id/outcomes` | Each seed's swaps, rejections, stalls, collisions, longest negotiation, lost messages and rollbacks. Takes `?order=longest`, and the filters `?longer_than_us=`, `?stalled=`, `?lost=` and `?rolled_back=`. The last three are `true` or `false`, and a seed has to match all that you give |
+| `GET /runs/:id/outcomes.csv` | A row for each seed of a finished run. Takes the same filters |
 | `GET /runs.csv` | A row for each run, with its totals |
 
 ## What's proved, and what's tested
 ### Proved
 These hold for every script and seed (`play` in src/traces.stet, with src/protocol.stet).
 
+The link:
+- A message that isn't lost is due from one link delay to that plus the jitter after it's sent, and
+  no sooner than any that the peer sent before it in that negotiation. It arrives just then, unless
+  a timeout comes first.
+- A lost message never arrives. A message is never lost if its kind's chance is 0, and always is if
+  that's 1,000,000.
+- A negotiation that loses a message times out, and both peers go back to the roles that they last
+  agreed on.
+- An event has `lost` or `arrives_us` just when it sends a message and its peer has link jitter or loss.
+
 Back-offs:
-- A request arrives one link delay after it's sent, unless a timeout comes first. If the peer's own
-  is unanswered, it backs off, or gives up if it has used its retries. Otherwise it hears it.
+- When a request arrives and the peer's own is unanswered, it backs off, or gives up if it has used
+  its retries. Otherwise it hears it.
 - A peer's n-th back-off in a negotiation lies within the n-th window, which doubles up to the cap.
 - The peer asks again exactly when that delay ends, unless it has heard a request or the negotiation
   has timed out by then. It never asks again in that negotiation at any other time.
@@ -90,8 +109,8 @@ Roles:
 - A negotiation's first event is a request, and shows the roles that were last agreed. Later events
   show the same roles, except that a peer switches its own as it accepts or confirms, and a timeout
   restores both.
-- A swap is agreed only after one peer accepts a request that it heard, and the other confirms. Each
-  of those steps takes just as long as the script says.
+- A swap is agreed only after one peer accepts a request that it heard, and the other confirms. The
+  answer takes just as long as the script says.
 - A negotiation that times out or is rejected leaves both peers in the roles that they last agreed
   on, and one that's agreed exchanges them.
 - Every negotiation ends with one host and one device, and its last event shows those roles.
@@ -107,7 +126,8 @@ Runs (src/batches.stet and src/outcomes.stet):
   from its own seed's trace.
 - A batch has at most 500 seeds, and begins no more once it has played 500,000 events. Counting a
   trace's events is only tested.
-- An outcome's swaps, rejections, stalls, longest negotiation and final host are those of that trace.
+- An outcome's swaps, rejections, stalls, lost messages, rollbacks, longest negotiation and final
+  host are those of that trace.
 
 The compiler also checks that the simulator reads nothing but the script and the seed, so within one
 build they always give the same trace.
@@ -120,6 +140,8 @@ The database refuses a commit that would break one of these (src/run_rules.stet)
 - A run starts empty. Its totals and `seeds_done` move by just what the commit's new outcomes add,
   and those are for exactly its next seeds. A batch that's refused is tried again, and its run stays
   `running`.
+- A new run counts rollbacks for every seed. One from before they were counted never has a number of
+  them, in its totals or its outcomes.
 - An outcome is never changed, and is only deleted with its run.
 - A script is never changed, and nor are a run's script and range of seeds.
 
@@ -128,10 +150,15 @@ checked, and nor is an operator's `truncate`.
 
 ### Only tested
 - That a seed's trace stays the same from one version to the next. src/pinned.tests pins large seeds,
-  odd and large windows, and a digest of 5,000 scripts' traces and outcomes.
-- Which delay is drawn, which answer is given, when a peer first asks, exactly when a timer runs out,
-  and the order of events within a microsecond. They're compared on 10,000 scripts with a separate
-  model, which has its own random number generator.
+  odd and large windows, and digests of the traces and outcomes of 5,000 scripts with jitter and loss,
+  and 5,000 without. That last digest is from before those were added.
+- Which delay and jitter are drawn, which messages are lost, which answer is given, when a peer first
+  asks and the `due_us` that it shows, exactly when a timer runs out, and the order of events within
+  a microsecond. They're compared on 20,000 scripts with a separate model, which has its own random
+  number generator.
+- That jitter covers its range, that loss is as frequent as the script says, and that neither changes
+  a seed's back-off delays.
+- That scripts and runs from before jitter and loss still open, and finish.
 - An outcome's count of collisions.
 - That stored outcomes, searches and CSV files match the traces.
 - That a run finishes, through crashes and lost replies.
