@@ -1,7 +1,11 @@
 # Notes
 
 ## Open questions
-None.
+1. What should happen when a peer's `min_backoff_us` is `first_window_us` or more? The ticket allows
+   up to an hour, but no first back-off could then be both that long (rule 11) and within its window
+   (rule 2, from SPEC.md). For now such a script gets 400, naming the field, so both rules hold, and
+   the engineer has to widen the first window. To accept it, a back-off would have to be allowed to
+   outlast its window, which changes SPEC.md.
 
 ## Rules that must always hold
 1. The same script and seed always give me the same trace.
@@ -21,6 +25,10 @@ None.
 9. A script with no jitter or loss gives exactly the negotiations that it always has, for every seed.
 10. Jitter and loss never change which back-off delays a seed draws: a peer's n-th delay in the k-th
     negotiation stays the same.
+11. No back-off is shorter than its peer's `min_backoff_us`.
+12. A `min_backoff_us` only lengthens that peer's draws that are below it, and changes no other draw.
+    So a script that leaves it out, or gives 0 for both peers, has exactly the traces that it always
+    has, for every seed.
 
 ## Other rules
 ### The protocol
@@ -39,6 +47,12 @@ None.
 - Collisions don't restart a timer, and both timers run until the negotiation ends. Peers that have
   given up wait for the timeout, so that's a stall.
 - Within one microsecond, a timeout comes first, then arrivals, then sends, and a goes before b.
+
+### The shortest back-off
+- `min_backoff_us` has to be less than `first_window_us`, unless the script rules out back-offs,
+  because `max_retries` is 0 or either peer has no asks. The times of the asks aren't looked at.
+- It only holds up a retry. A peer that's waiting answers a request as soon as ever, and if a timeout
+  ends its wait, its next first ask isn't held up.
 
 ### Jitter and loss
 - Each draw comes from the seed, and is uniform and independent of the others.
