@@ -7,7 +7,7 @@ import ./protocol {
   retry_due_us, all_arrive_by, keeps_to_link, losses_in,
 }
 import ./roles { Roles }
-import ./script { PeerScript, Script, Side, latest_end_us, latest_start_us }
+import ./script { Micros, PeerScript, Script, Side, latest_end_us, latest_start_us }
 import ./timeline { Event, Timeline, has_asked, is_open }
 
 pub type AskTime = Int where 0 <= it <= latest_start_us
@@ -209,7 +209,7 @@ pub fn contend(
       if sent is some(arrives_us) { receiver.arrivals.push_back(arrives_us) }
     } else if peer.request is :unanswered {
       peer.arrivals.pop_front()
-      peer.collide(at_us, roles, edit timeline)
+      peer.collide(at_us, roles, script.peer(side).min_backoff_us, edit timeline)
     } else {
       timeline.add(at_us, side, :heard_request, roles)
       return Heard { by: side, at_us }
@@ -217,11 +217,17 @@ pub fn contend(
   }
 }
 
-fn Peer.collide(edit self, at_us: Int, roles: Roles, edit timeline: Timeline) {
+fn Peer.collide(
+  edit self,
+  at_us: Int,
+  roles: Roles,
+  min_backoff_us: Micros,
+  edit timeline: Timeline,
+) {
   proved require at_us <= latest_end_us
 
   if timeline.backoffs_by(@side) < timeline.backoff.max_retries {
-    @request = :to_send(at_us + timeline.back_off(at_us, @side, roles, edit @rng))
+    @request = :to_send(at_us + timeline.back_off(at_us, @side, roles, min_backoff_us, edit @rng))
   } else {
     @request = :nothing
     timeline.add(at_us, @side, :gave_up, roles)

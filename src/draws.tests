@@ -1,16 +1,9 @@
 // What jitter and loss do to a whole trace.
 import json
-import ./helpers { clash, told }
+import ./helpers { clash, events_of, tally_of, told }
 import ./outcomes { Tally }
 import ./script { Backoff, PeerScript, Script }
-import ./timeline { Event }
 import ./traces
-
-fn events_of(given: Script, seed: Int) -> List<Event> {
-  traces.play(given, seed).negotiations.flat_map(done => done.events)
-}
-
-fn tally_of(given: Script, seed: Int) -> Tally { outcomes.of(traces.play(given, seed)).tally.value }
 
 fn only_a_asks() -> Script {
   Script { ..clash, b: PeerScript { ..clash.b, asks_at_us: [] } }

@@ -1,12 +1,22 @@
 // Shared by the simulator's tests.
+import ./outcomes { Tally }
 import ./script { Backoff, PeerScript, Script }
 import ./timeline { Action, Event }
+import ./traces
 
 // Nobody asks. A message from a takes 10 us, and one from b takes 20.
 pub const quiet = Script {
   a: PeerScript { link_delay_us: 10, timeout_us: 1000 },
   b: PeerScript { link_delay_us: 20, timeout_us: 1000 },
   backoff: Backoff { first_window_us: 16, max_window_us: 256 },
+}
+
+pub fn events_of(given: Script, seed: Int) -> List<Event> {
+  traces.play(given, seed).negotiations.flat_map(done => done.events)
+}
+
+pub fn tally_of(given: Script, seed: Int) -> Tally {
+  outcomes.of(traces.play(given, seed)).tally.value
 }
 
 // Writes each event as in "10 b heard_request", "0 a asked, lost" or "0 a asked, arrives 10".

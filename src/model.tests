@@ -100,7 +100,9 @@ fn Model.receive_request(edit self, p: Int) {
 
     window_us =
       min(@backoff.first_window_us * Int(2).pow(port.collisions - 1), @backoff.max_window_us)
-    wait = Wait { collision: port.collisions, window_us, delay_us: port.dice.below(window_us) }
+    var delay_us = port.dice.below(window_us)
+    if delay_us < port.script.min_backoff_us { delay_us = port.script.min_backoff_us }
+    wait = Wait { collision: port.collisions, window_us, delay_us }
     port.state = :retrying_at(@now + wait.delay_us)
     return @note(p, :backed_off(wait))
   }
@@ -281,4 +283,29 @@ test "the simulator agrees with the model, with jitter and loss" {
   }
 
   expect lost.size == 8
+}
+
+test "the simulator agrees with the model, with a shortest back-off for each peer" {
+  var rng = random.new(3), at_minimum = 0, above_minimum = 0
+  for nth in 0..10_000 {
+    var given = some_script(edit rng)
+    given.a.min_backoff_us = rng.below(given.backoff.first_window_us)
+    given.b.min_backoff_us = rng.below(given.backoff.first_window_us)
+    if nth % 2 == 0 {
+      add_noise(edit given.a, edit rng)
+      add_noise(edit given.b, edit rng)
+    }
+
+    seed: Seed = some_size(edit rng, 999_999_999_999_999)
+    events = traces.play(given, seed).negotiations.flat_map(each => each.events)
+    expect events == modeled(given, seed)
+    for event in events {
+      :backed_off(wait) = event.action.value else continue
+      min_us = given.peer(event.peer).min_backoff_us
+      if min_us == 0 { continue }
+      if wait.delay_us == min_us { at_minimum += 1 } else { above_minimum += 1 }
+    }
+  }
+
+  expect at_minimum > 1000 and above_minimum > 1000
 }

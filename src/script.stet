@@ -54,6 +54,7 @@ pub data PeerScript {
   link_jitter_us: Micros = 0,     // Each takes up to this much longer.
   loss_per_million: Loss = Loss {},
   timeout_us: PositiveMicros,
+  min_backoff_us: Micros = 0,  // It waits this long if it draws a shorter back-off.
 }
 
 // Whether its messages can do anything but arrive one link delay later.
@@ -72,7 +73,19 @@ pub data Backoff {
   max_retries: Retries = 16,
 } where first_window_us <= max_window_us, "max_window_us can't be less than first_window_us"
 
+// Whether each of the peer's back-offs can be as long as its minimum and still within its window.
+// The first window is the smallest, and it takes two askers and a retry to have a back-off at all.
+pub fn minimum_fits(peer: PeerScript, other: PeerScript, backoff: Backoff) -> Bool {
+  peer.min_backoff_us < backoff.first_window_us
+    or peer.asks_at_us.is_empty()
+    or other.asks_at_us.is_empty()
+    or backoff.max_retries == 0
+}
+
 pub data Script { first_host: Side = :a, a: PeerScript, b: PeerScript, backoff: Backoff }
+  where minimum_fits(a, b, backoff) and minimum_fits(b, a, backoff),
+    "min_backoff_us must be less than backoff.first_window_us"
+
 pub Script is Json { is_saved = true }
 
 pub fn Script.peer(self, side: Side) -> read PeerScript {

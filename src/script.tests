@@ -16,6 +16,7 @@ test "unless a script says otherwise, a is host, and each peer never asks and al
     link_jitter_us: 0,
     loss_per_million: Loss { request: 0, accept: 0, reject: 0, confirm: 0 },
     timeout_us: 80,
+    min_backoff_us: 0,
   }
 }
 
@@ -32,4 +33,11 @@ test "a script that can't be simulated is refused" {
   expect with_field_in_a(`"answers":[]`) fails json.Error { path: "a.answers", .. }
   expect with_field_in_a(`"asks_at_us":[9,3]`) fails json.Error { path: "a.asks_at_us", .. }
   expect with_field_in_a(`"asks_at_us":[-1]`) fails json.Error { path: "a.asks_at_us[0]", .. }
+}
+
+test "a script whose minimum leaves no room in the first window can't be read" {
+  both_ask = smallest.replace(`"link_delay_us"`, `"asks_at_us":[0],"link_delay_us"`)
+  peer = each(`"a":{`, `"b":{`)
+  expect json.try_decode<Script>(both_ask.replace(peer, peer + `"min_backoff_us":7,`)) is not none
+  expect json.try_decode<Script>(both_ask.replace(peer, peer + `"min_backoff_us":8,`)) is none
 }

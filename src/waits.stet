@@ -1,7 +1,7 @@
 // How long a peer waits after a collision.
 import json { Json }
 import random { Rng }
-import ./script { Backoff }
+import ./script { Backoff, Micros }
 
 // One back-off. `collision` counts the peer's collisions in this negotiation, from 1.
 pub data Wait is Json { collision: Int, window_us: Int, delay_us: Int }
@@ -18,8 +18,10 @@ pub spec fn is_in_window(wait: Wait, backoff: Backoff) -> Bool {
     and 0 <= wait.delay_us < wait.window_us
 }
 
-pub fn draw(backoff: Backoff, collision: Int, edit rng: Rng) -> Wait {
+// A draw that's less than `min_us` is raised to that, and isn't made again.
+pub fn draw(backoff: Backoff, min_us: Micros, collision: Int, edit rng: Rng) -> Wait {
   require collision >= 1
+  proved require min_us < backoff.first_window_us
   claim result.collision == collision and is_in_window(result, backoff)
   claim 0 <= result.delay_us < backoff.max_window_us
 
@@ -30,5 +32,5 @@ pub fn draw(backoff: Backoff, collision: Int, edit rng: Rng) -> Wait {
     window_us = min(2 * window_us, backoff.max_window_us)
   }
 
-  Wait { collision, window_us, delay_us: rng.below(window_us) }
+  Wait { collision, window_us, delay_us: max(rng.below(window_us), min_us) }
 }
