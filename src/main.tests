@@ -15,7 +15,7 @@ import server/two_worlds
 import ./helpers { clash }
 import ./negotiation { Negotiation }
 import ./outcomes { Outcome }
-import ./script { Backoff, Loss, Script }
+import ./script { Backoff, Loss, PeerScript, Script, Side }
 import ./traces
 
 with scenarios
@@ -159,6 +159,63 @@ test "a bad jitter or loss is refused, and its field is named" {
   })
 }
 
+// Saves `given` with whatever is written as one peer's minimum.
+fn post_with_minimum(client: TestClient, side: Side, written: Str, given: Script = clash) -> Reply {
+  var marked = copy given
+  edit peer = if side is :a { marked.a } else { marked.b }
+  peer.min_backoff_us = 1
+  body = json.object().put("name", "x").put("script", marked).finish()
+  client.post("/scripts", body.replace(`"min_backoff_us":1`, `"min_backoff_us":` + written))
+}
+
+test "a saved script shows its shortest back-offs, which default to 0" {
+  with_server(() => {
+    ann = join("ann")
+    saved = ann.get("/scripts/{post_with_fields(ann, `"min_backoff_us":15`).int_at("id")}")
+    expect saved.int_at("script.a.min_backoff_us") == 0
+    expect saved.int_at("script.b.min_backoff_us") == 15
+    expect saved.text_at("script.first_host") == "a"
+
+    var given = Script { ..clash, first_host: :b }
+    given.a.min_backoff_us = 15
+    id = add_script(ann, "slow", given)
+    expect json.decode<Script>(ann.get("/scripts/{id}").json_at("script")) == given
+  })
+}
+
+test "a shortest back-off that's out of range or outlasts the first window is refused by name" {
+  with_server(() => {
+    ann = join("ann")
+    for side in Side.all {
+      for written in ["-1", "1.5", "3600000001", "null", "16", "256", "3600000000"] {
+        refusal = post_with_minimum(ann, side, written)
+        expect refusal.status() == 400
+        expect refusal.text_at("field") == "script.{side.name}.min_backoff_us"
+      }
+    }
+
+    expect ann.get("/scripts").int_at("items.size") == 0
+  })
+}
+
+test "a shortest back-off of up to an hour is taken if the script rules out back-offs" {
+  calm = each(
+    Script { ..clash, a: PeerScript { ..clash.a, asks_at_us: [] } },
+    Script { ..clash, b: PeerScript { ..clash.b, asks_at_us: [] } },
+    Script { ..clash, backoff: Backoff { ..clash.backoff, max_retries: 0 } },
+  )
+
+  with_server(() => {
+    ann = join("ann")
+    for side in Side.all {
+      expect post_with_minimum(ann, side, "3600000001", calm).status() == 400
+      id = post_with_minimum(ann, side, "3600000000", calm).int_at("id")
+      expect ann.get("/scripts/{id}/traces/0").json_at("negotiations")
+        == json.encode(traces.play(calm, 0).negotiations)
+    }
+  })
+}
+
 test "of two scripts that are sent at once, only one takes the last place in the quota" {
   with_server(() => {
     ann = join("ann")
@@ -251,6 +308,18 @@ test "a run counts its lost messages and rollbacks" {
     ann = join("ann")
     run = when_done(ann, post_run(ann, add_script(ann, "lossy", given), 100).int_at("id"))
     for count in ["stalls", "lost_messages", "rollbacks"] { expect run.int_at(count) == 100 }
+  })
+}
+
+test "a run keeps to its script's shortest back-offs" {
+  with_server(() => {
+    var given = clash
+    given.a.min_backoff_us = 12
+    given.b.min_backoff_us = 12
+    ann = join("ann")
+    run = when_done(ann, post_run(ann, add_script(ann, "slow", given), 5000).int_at("id"))
+    expect run.int_at("swaps") == 3870 and run.int_at("stalls") == 1130
+    expect run.int_at("collisions") == 16_132 and run.int_at("rollbacks") == 464
   })
 }
 

@@ -12,7 +12,7 @@ import server/verbs { Verbs }
 import ./access { Locked, Scripts }
 import ./negotiation { Negotiation }
 import ./outcomes { Outcome }
-import ./script { Script }
+import ./script { Backoff, PeerScript, Script, Side, minimum_fits }
 import ./traces { Seed }
 
 const max_scripts_per_engineer = 1000
@@ -26,7 +26,24 @@ pub fn add_routes(edit router: http.Router<Text>) {
 }
 
 type Name = Text where 1 <= it.char_count() <= 100
-data NewScript is Json { name: Name, script: Script }
+data NewScript is Json { name: Name, script: Draft }
+
+// A script as it's sent. Reading it as a Script would refuse the same ones, but couldn't say which
+// peer's field is at fault.
+data Draft { first_host: Side = :a, a: PeerScript, b: PeerScript, backoff: Backoff }
+
+fn Draft.checked(self) -> Script {
+  if not minimum_fits(@a, @b, @backoff) { fail minimum_too_long(:a) }
+  if not minimum_fits(@b, @a, @backoff) { fail minimum_too_long(:b) }
+  Script { first_host: @first_host, a: @a, b: @b, backoff: @backoff }
+}
+
+fn minimum_too_long(side: Side) -> error.Error {
+  error.with_field(
+    error.bad_request("must be less than backoff.first_window_us"),
+    "script.{side.name}.min_backoff_us",
+  )
+}
 
 pub data SavedScript is Json, Row {
   id: Id<Scripts>,
@@ -41,6 +58,7 @@ pub fn find(edit tx: Tx, owner: Owner, id: Id<Scripts>) -> SavedScript {
 }
 
 fn add(engineer: Locked, edit tx: Tx, new: NewScript) -> Created<SavedScript> {
+  given = new.script.checked()
   scripts = engineer.scripts()
   if row.required(tx.one<Int>("select count(*) from {scripts}")) >= max_scripts_per_engineer {
     fail error.conflict(
@@ -50,7 +68,7 @@ fn add(engineer: Locked, edit tx: Tx, new: NewScript) -> Created<SavedScript> {
   }
 
   Created(row.required(tx.execute_one<SavedScript>("""
-    insert into {scripts} (name, script) values ({new.name}, {json.AsText(new.script)})
+    insert into {scripts} (name, script) values ({new.name}, {json.AsText(given)})
     returning *
     """)))
 }
