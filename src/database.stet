@@ -91,5 +91,9 @@ pub Migrations is db.Schema {
     run_rules.adds_up_with_losses,
     db.step("count_rollbacks", "alter table run alter rollbacks set default 0").block_rollback(),
     run_rules.starts_counting,
+
+    // No table changes, but an older build would play a script without its shortest back-offs, and
+    // save outcomes that its traces don't show. So it must not start.
+    db.step("min_backoff", "select 1 as min_backoff").block_rollback(),
   ]
 }

@@ -714,16 +714,20 @@ const old_work: Sql = """
   update run set seeds_done = 1, swaps = 1, collisions = 3, longest_us = 133
   """
 
+// Only the server can hash a password, so the old account takes one from a new account.
+fn log_in_as_old() -> TestClient {
+  _ = join("new")
+  expect broken_rule([
+    "update st_member set stamp = (select stamp from st_member where name = 'new')",
+  ]) is none
+  login = json.object().put("name", "old").put("password", password_of("new")).finish()
+  as_user("old").with_login(anonymous().post("/login", login))
+}
+
 // The server migrates the old rows as it starts. The scene gets their engineer.
 fn with_old_work(scene: fn(TestClient)) {
   test_db.run(main, database.Migrations.steps[..steps_before_losses], inserts: [old_work], () => {
-    // Only the server can hash a password, so the old account takes one from a new account.
-    _ = join("new")
-    expect broken_rule([
-      "update st_member set stamp = (select stamp from st_member where name = 'new')",
-    ]) is none
-    login = json.object().put("name", "old").put("password", password_of("new")).finish()
-    scene(as_user("old").with_login(anonymous().post("/login", login)))
+    scene(log_in_as_old())
   })
 }
 
@@ -790,6 +794,37 @@ test "the database refuses a count of rollbacks for an old run" {
       == "run_adds_up"
     expect broken_rule(["insert into outcome values (2, 1, 'b', 1, 0, 0, 2, 90, 0, null)", count])
       is none
+  })
+}
+
+// ## Work that was saved before shortest back-offs
+
+const steps_before_minimums = 19
+
+// `clash`, as it was saved then.
+const script_without_minimums: Sql = """
+  insert into st_member (id, name, login_name, stamp) values ('old', 'old', 'old', '');
+  insert into script (member_id, name, script) values ('old', 'clash', '\{"first_host": "a",
+    "a": \{"answers": ["accept"], "asks_at_us": [0], "timeout_us": 200, "link_delay_us": 10,
+      "answer_delay_us": 0, "ask_jitter_us": 0, "link_jitter_us": 0,
+      "loss_per_million": \{"request": 0, "accept": 0, "reject": 0, "confirm": 0}},
+    "b": \{"answers": ["accept"], "asks_at_us": [0], "timeout_us": 200, "link_delay_us": 20,
+      "answer_delay_us": 0, "ask_jitter_us": 0, "link_jitter_us": 0,
+      "loss_per_million": \{"request": 0, "accept": 0, "reject": 0, "confirm": 0}},
+    "backoff": \{"max_retries": 16, "max_window_us": 256, "first_window_us": 16}}')
+  """
+
+test "an old script shows shortest back-offs of 0, and has the totals that it had" {
+  steps = database.Migrations.steps[..steps_before_minimums]
+  test_db.run(main, steps, inserts: [script_without_minimums], () => {
+    engineer = log_in_as_old()
+    saved = engineer.get("/scripts/1")
+    for side in Side.all {
+      expect saved.int_at("script.{side.name}.min_backoff_us") == 0
+    }
+
+    run = when_done(engineer, post_run(engineer, 1, 5000).int_at("id"))
+    expect_clash_totals(run, rollbacks: "260")
   })
 }
 
