@@ -4,7 +4,7 @@ import ./draws { Noise }
 import ./protocol {
   is_contending, keeps_to_handshake, keeps_to_roles, arrivals_due_us, is_quiet, is_unanswered,
   keeps_to_delays, last_by, meets_each_request, no_arrival_is_overdue, no_retry_is_overdue,
-  retry_due_us, all_arrive_by, keeps_to_link, losses_in,
+  retry_due_us, all_arrive_by, keeps_to_link, losses_in, keeps_to_minimums,
 }
 import ./roles { Roles }
 import ./script { Micros, PeerScript, Script, Side, latest_end_us, latest_start_us }
@@ -60,6 +60,10 @@ fn first_of(a: Turn?, b: Turn?) -> (Side, Turn)? {
 
 spec fn asks_as_wanted(events: [Event], side: Side, entrant: Entrant) -> Bool {
   entrant.asks_at_us is not none or not has_asked(events, side)
+}
+
+pub spec fn enters_by_script(entrant: Entrant, peer: PeerScript) -> Bool {
+  entrant.asks_at_us is none or peer.asks_at_us.size > 0
 }
 
 spec fn asks_before(entrant: Entrant, deadline_us: Int) -> Bool {
@@ -120,6 +124,7 @@ pub fn contend(
 ) -> Heard? {
   proved require deadline_us <= latest_end_us
   proved require timeline.events.is_empty() and timeline.backoff == script.backoff
+  proved require enters_by_script(entrant_a, script.a) and enters_by_script(entrant_b, script.b)
   claim timeline.backoff == old timeline.backoff and is_open(timeline.events)
   claim asks_as_wanted(timeline.events, :a, entrant_a)
     and asks_as_wanted(timeline.events, :b, entrant_b)
@@ -127,7 +132,7 @@ pub fn contend(
     has_asked(timeline.events, :a) or has_asked(timeline.events, :b)
   }
 
-  claim keeps_to_delays(timeline.events)
+  claim keeps_to_delays(timeline.events) and keeps_to_minimums(timeline.events, script)
   claim meets_each_request(timeline.events, script)
   claim if result is not none {
     is_quiet(timeline.events, script)
@@ -158,15 +163,15 @@ pub fn contend(
   var a = Peer(:a, entrant_a), b = Peer(:b, entrant_b)
   loop {
     decreases turns_left(a, timeline) + turns_left(b, timeline)
-    invariant if entrant_a.asks_at_us is none { a.request is :nothing }
-    invariant if entrant_b.asks_at_us is none { b.request is :nothing }
+    invariant if entrant_a.asks_at_us is none { a.request is :nothing and b.arrivals.size == 0 }
+    invariant if entrant_b.asks_at_us is none { b.request is :nothing and a.arrivals.size == 0 }
     invariant has_asked(timeline.events, :a)
       or has_asked(timeline.events, :b)
       or (identical(a, Peer(:a, entrant_a)) and identical(b, Peer(:b, entrant_b)))
     invariant a.side == :a and b.side == :b and timeline.backoff == script.backoff
     invariant is_as_shown(a, timeline.events, script)
     invariant is_as_shown(b, timeline.events, script)
-    invariant keeps_to_delays(timeline.events)
+    invariant keeps_to_delays(timeline.events) and keeps_to_minimums(timeline.events, script)
     invariant meets_each_request(timeline.events, script)
     invariant keeps_to_roles(timeline.events, roles)
     invariant keeps_to_handshake(timeline.events, script)
@@ -225,6 +230,8 @@ fn Peer.collide(
   edit timeline: Timeline,
 ) {
   proved require at_us <= latest_end_us
+  proved require min_backoff_us < timeline.backoff.first_window_us
+    or timeline.backoff.max_retries == 0
 
   if timeline.backoffs_by(@side) < timeline.backoff.max_retries {
     @request = :to_send(at_us + timeline.back_off(at_us, @side, roles, min_backoff_us, edit @rng))

@@ -1,10 +1,10 @@
 // One negotiation, from its first request until it's agreed, rejected or timed out.
 import json { Json }
-import ./contention { AskTime, Entrant, Heard }
+import ./contention { AskTime, Entrant, Heard, enters_by_script }
 import ./draws { Message, Noise }
 import ./protocol {
   keeps_to_handshake, keeps_to_roles, keeps_to_delays, keeps_to_link, losses_in, all_arrive_by,
-  arrival_us, is_quiet, meets_each_request,
+  arrival_us, is_quiet, meets_each_request, keeps_to_minimums,
 }
 import ./roles { Roles, are_opposite }
 import ./script { Answer, Script, Side, latest_end_us }
@@ -123,6 +123,7 @@ pub fn negotiate(
   agreed: Roles,
 ) -> Negotiation? {
   proved require are_opposite(agreed)
+  proved require enters_by_script(a.entrant, script.a) and enters_by_script(b.entrant, script.b)
   claim if result is some(done) {
     done.roles_before == agreed and changes_only_by_swap(done) and ends_as_shown(done)
   }
@@ -141,6 +142,7 @@ pub fn negotiate(
 
   claim if result is some(done) { starts_as_shown(done) and swaps_only_by_consent(done) }
   claim if result is some(done) { stays_switched(done) }
+  claim if result is some(done) { keeps_to_minimums(done.events, script) }
   claim if result is some(done) {
     keeps_to_link(done.events, script) and times_out_after_loss(done)
   }
@@ -269,6 +271,7 @@ fn Link.handshake(edit self, script: Script, heard: Heard, answer: Answer) -> (E
   proved require keeps_to_roles(@timeline.events, @roles)
   proved require keeps_to_handshake(@timeline.events, script)
   proved require keeps_to_link(@timeline.events, script)
+  proved require keeps_to_minimums(@timeline.events, script)
   proved require is_quiet(@timeline.events, script) and is_open(@timeline.events)
   proved require @timeline.events.last() is some(last)
     and last.action.value is :heard_request
@@ -285,6 +288,7 @@ fn Link.handshake(edit self, script: Script, heard: Heard, answer: Answer) -> (E
   claim keeps_to_roles(@timeline.events, old @roles)
   claim keeps_to_handshake(@timeline.events, script)
   claim keeps_to_link(@timeline.events, script)
+  claim keeps_to_minimums(@timeline.events, script)
   claim is_quiet(@timeline.events, script)
   claim @timeline.events.first() == (old @timeline.events).first()
   claim has_asked(@timeline.events, :a) == has_asked(old @timeline.events, :a)

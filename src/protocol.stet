@@ -67,6 +67,8 @@ pub spec fn losses_in(events: [Event]) -> Int { events.count(event => event.lost
 // ## Back-offs
 
 pub spec fn last_by(events: [Event], side: Side) -> Event? {
+  claim if result is some(found) { found.peer == side and events.has(found) }
+
   last = try events.last()
   if last.peer == side { last } else { last_by(events[..events.size - 1], side) }
 }
@@ -93,6 +95,36 @@ pub spec fn keeps_to_delays(events: [Event]) -> Bool {
   last = events.last() else return true
   earlier = events[..events.size - 1]
   keeps_to_delays(earlier) and honors_delays(earlier, last)
+}
+
+pub spec fn minimum_of(side: Side, script: Script) -> Int {
+  if side is :a { script.a.min_backoff_us } else { script.b.min_backoff_us }
+}
+
+// No back-off is shorter than its own peer's minimum.
+pub spec fn keeps_to_minimums(events: [Event], script: Script) -> Bool {
+  every event in events {
+    if event.action.value is :backed_off(wait) { wait.delay_us >= minimum_of(event.peer, script) }
+  }
+}
+
+// Whatever delay is shown, a peer never asks again before it has had time to turn around.
+pub spec fn never_retries_too_soon(events: [Event], script: Script) -> Bool {
+  last = events.last() else return true
+  earlier = events[..events.size - 1]
+  never_retries_too_soon(earlier, script)
+    and if last.action.value is :asked and last_by(earlier, last.peer) is some(before) {
+      last.at_us - before.at_us >= minimum_of(last.peer, script)
+    }
+}
+
+pub proof fn retries_wait_their_minimums(events: [Event], script: Script) {
+  require keeps_to_delays(events) and keeps_to_minimums(events, script)
+  claim never_retries_too_soon(events, script)
+
+  if events.size > 0 {
+    retries_wait_their_minimums(events[..events.size - 1], script)
+  }
 }
 
 // ## Collisions

@@ -7,6 +7,7 @@ import ./negotiation {
 }
 import ./protocol {
   keeps_to_handshake, keeps_to_roles, keeps_to_delays, keeps_to_link, meets_each_request,
+  keeps_to_minimums, never_retries_too_soon,
 }
 import ./roles { Roles, are_opposite }
 import ./script {
@@ -69,6 +70,10 @@ pub fn play(script: Script, seed: Seed) -> Trace uses nothing {
   claim every done in result.negotiations { meets_each_request(done.events, script) }
   claim every done in result.negotiations { keeps_to_delays(done.events) }
 
+  // No back-off is shorter than its peer's minimum, and no retry comes sooner than that.
+  claim every done in result.negotiations { keeps_to_minimums(done.events, script) }
+  claim every done in result.negotiations { never_retries_too_soon(done.events, script) }
+
   // Each negotiation starts from the roles that were last agreed, and a timeout restores them.
   claim every i, done in result.negotiations {
     done.roles_before == last_agreed(script, result.negotiations[..i])
@@ -121,6 +126,7 @@ pub fn play(script: Script, seed: Seed) -> Trace uses nothing {
     of_b = b.intent(script, seed, negotiations.size, free_us)
     noise = Noise { seed, negotiation: negotiations.size }
     done = negotiation.negotiate(script, noise, of_a, of_b, agreed) else break
+    proof protocol.retries_wait_their_minimums(done.events, script)
     a.move_past(done)
     b.move_past(done)
     agreed = done.roles_after

@@ -23,7 +23,7 @@ pub fn draw(backoff: Backoff, min_us: Micros, collision: Int, edit rng: Rng) -> 
   require collision >= 1
   proved require min_us < backoff.first_window_us
   claim result.collision == collision and is_in_window(result, backoff)
-  claim 0 <= result.delay_us < backoff.max_window_us
+  claim min_us <= result.delay_us < backoff.max_window_us
 
   var window_us: Int = backoff.first_window_us
   for nth in 1..collision {
