@@ -126,3 +126,23 @@ test "5,000 scripts with jitter and loss give the traces and outcomes that they 
   expect codec.hex(hash.digest())
     == "ac021d3f0cc38b1e23186d0ccafd70e301e56c543243acbba53fa7506ba55e72"
 }
+
+test "5,000 scripts with shortest back-offs give the traces and outcomes that they always have" {
+  var dice = Dice(2, 0), hash = Sha256()
+  for nth in 0..5000 {
+    var given = some_script(edit dice)
+    given.a.min_backoff_us = dice.below(given.backoff.first_window_us)
+    given.b.min_backoff_us = dice.below(given.backoff.first_window_us)
+    if nth % 2 == 0 {
+      add_noise(edit given.a, edit dice)
+      add_noise(edit given.b, edit dice)
+    }
+
+    trace = traces.play(given, dice.below(largest_seed + 1))
+    hash.add(json.encode(trace.negotiations))
+    hash.add(json.encode(outcomes.of(trace)))
+  }
+
+  expect codec.hex(hash.digest())
+    == "851ce4c26ee20dac679aeb34353d289e2afb80bc75516588c8edb971aba28550"
+}

@@ -67,6 +67,15 @@ def check_largest_noisy_trace(ann):
     assert sum("arrives_us" in event for each in negotiations for event in each["events"]) == 100 * 202
 
 
+def check_largest_trace_with_minimums(ann):
+    # The minimum is the longest delay in the window, so again every retry collides.
+    peer = {"asks_at_us": [0] * 100, "link_delay_us": 1, "timeout_us": 3_600_000_000, "min_backoff_us": 29_999_999}
+    script = ann.add_script(peer, {"first_window_us": 30_000_000, "max_window_us": 30_000_000, "max_retries": 100})
+    negotiations = ann.call("GET", f"{script}/traces/0")["negotiations"]
+    delays = [event["delay_us"] for each in negotiations for event in each["events"] if "delay_us" in event]
+    assert delays == [29_999_999] * (100 * 200)
+
+
 def check_small_run_beside_costly_ones(ann, script):
     others = [join("bo"), join("cy")]
     costly = [(other, other.start_run(add_largest_script(other), 100_000)) for other in others]
@@ -99,6 +108,7 @@ try:
     check_largest_lossy_run(ann)
     check_largest_trace(ann)
     check_largest_noisy_trace(ann)
+    check_largest_trace_with_minimums(ann)
     check_small_run_beside_costly_ones(ann, script)
 finally:
     server.terminate()
