@@ -14,8 +14,8 @@ Build it with `stet build`, and give it a Postgres database, version 14 or later
 
 To try it on a development database instead, run `kit/bin/with-database tmp/main`. It listens on
 127.0.0.1:8080, unless you set HOST and PORT. HOSTS lists the names that it answers to. Several
-copies can share a database. When you upgrade from a build that has no jitter or loss, stop its
-copies first, since they'd play scripts without those. It won't start on the upgraded database.
+copies can share a database. When you upgrade from a build that has no `min_backoff_us`, stop its
+copies first, since they'd play scripts without it. It won't start on the upgraded database.
 
     TOKEN=$(curl -s 127.0.0.1:8080/join --json '{"name": "ann", "password": "correct horse staple"}' |
       python3 -c 'import json, sys; print(json.load(sys.stdin)["token"])')
@@ -37,7 +37,7 @@ Times are whole microseconds, up to an hour. A field with no default is required
 | Field | Meaning | Default |
 |-|-|-|
 | `first_host` | `"a"` or `"b"` | `"a"` |
-| `a`, `b` | Each peer, with the next eight fields | |
+| `a`, `b` | Each peer, with the next nine fields | |
 | `.asks_at_us` | When it asks to swap: up to 100 times, earliest first | `[]` |
 | `.ask_jitter_us` | Each ask falls due from 0 to this much later than it's listed | 0 |
 | `.answers` | `"accept"`, `"reject"` or `"ignore"` for each request that it hears, in turn. The last repeats | `["accept"]` |
@@ -46,6 +46,7 @@ Times are whole microseconds, up to an hour. A field with no default is required
 | `.link_jitter_us` | Each of its messages takes from 0 to this much longer, but never overtakes another | 0 |
 | `.loss_per_million` | The chance that its `request`, `accept`, `reject` or `confirm` is lost, each up to 1,000,000, as in `{"confirm": 5000}` | 0 for each |
 | `.timeout_us` | How long it lets a negotiation last, from when it first asks or gets a request | |
+| `.min_backoff_us` | Its shortest back-off. To fit in every window, it must be less than `backoff.first_window_us`, unless `max_retries` is 0 or either peer has no asks | 0 |
 | `backoff.first_window_us` | The window after the first collision | |
 | `backoff.max_window_us` | The cap on the window | |
 | `backoff.max_retries` | How often a peer asks again in one negotiation, up to 100 | 16 |
@@ -54,7 +55,8 @@ A negotiation goes like this. The words in code are the `action`s of a trace's e
 1. A peer sends a request (`asked`).
 2. If a request reaches a peer whose own is unanswered, they've collided. The peer drops it and
    waits before it asks again (`backed_off`), or has no retries left (`gave_up`). Its n-th delay is
-   at least 0 and less than min(`first_window_us` × 2ⁿ⁻¹, `max_window_us`).
+   drawn from 0 to just under its window, min(`first_window_us` × 2ⁿ⁻¹, `max_window_us`). If the
+   draw is less than its `min_backoff_us`, it waits that instead. `delay_us` shows the real wait.
 3. Any other request is answered (`heard_request`), even during a back-off. It's `ignored`, or it's
    `rejected` and the asker learns so (`heard_rejection`), or it's `accepted`.
 4. A peer switches role as it accepts. The asker switches when that arrives, and replies
@@ -86,7 +88,8 @@ All but the first row need the token. A list gives `items`, and a `next` to send
 
 ## What's proved, and what's tested
 ### Proved
-These hold for every script and seed (`play` in src/traces.stet, with src/protocol.stet).
+These hold for every script that the lab accepts, and every seed (`play` in src/traces.stet, with
+src/protocol.stet).
 
 The link:
 - A message that isn't lost is due from one link delay to that plus the jitter after it's sent, and
@@ -102,6 +105,8 @@ Back-offs:
 - When a request arrives and the peer's own is unanswered, it backs off, or gives up if it has used
   its retries. Otherwise it hears it.
 - A peer's n-th back-off in a negotiation lies within the n-th window, which doubles up to the cap.
+- No back-off is shorter than its peer's `min_backoff_us`, and within a negotiation a peer never asks
+  again sooner than that after it collided.
 - The peer asks again exactly when that delay ends, unless it has heard a request or the negotiation
   has timed out by then. It never asks again in that negotiation at any other time.
 
@@ -150,15 +155,19 @@ checked, and nor is an operator's `truncate`.
 
 ### Only tested
 - That a seed's trace stays the same from one version to the next. src/pinned.tests pins large seeds,
-  odd and large windows, and digests of the traces and outcomes of 5,000 scripts with jitter and loss,
-  and 5,000 without. That last digest is from before those were added.
+  odd and large windows, and digests of the traces and outcomes of 5,000 scripts with shortest
+  back-offs, 5,000 with only jitter and loss, and 5,000 with neither. The last two digests are from
+  before `min_backoff_us`, so they also test that a minimum of 0 changes no trace.
 - Which delay and jitter are drawn, which messages are lost, which answer is given, when a peer first
   asks and the `due_us` that it shows, exactly when a timer runs out, and the order of events within
-  a microsecond. They're compared on 20,000 scripts with a separate model, which has its own random
+  a microsecond. They're compared on 30,000 scripts with a separate model, which has its own random
   number generator.
 - That jitter covers its range, that loss is as frequent as the script says, and that neither changes
   a seed's back-off delays.
-- That scripts and runs from before jitter and loss still open, and finish.
+- That a draw below `min_backoff_us` is raised to just that, and that no other draw changes.
+- Which values of `min_backoff_us` are accepted, and that a refusal names the field.
+- That scripts and runs from before jitter and loss still open, and finish, and that scripts from
+  before `min_backoff_us` show 0 for it.
 - An outcome's count of collisions.
 - That stored outcomes, searches and CSV files match the traces.
 - That a run finishes, through crashes and lost replies.
