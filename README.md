@@ -89,26 +89,29 @@ All but the first row need the token. A list gives `items`, and a `next` to send
 ## What's proved, and what's tested
 ### Proved
 These hold for every script that the lab accepts, and every seed (`play` in src/traces.stet, with
-src/protocol.stet).
+src/protocol.stet). They're about what the simulator computes. Reading and checking a script, loading
+a run, saving an outcome, and writing JSON and CSV aren't proved.
 
 The link:
-- A message that isn't lost is due from one link delay to that plus the jitter after it's sent, and
-  no sooner than any that the peer sent before it in that negotiation. It arrives just then, unless
-  a timeout comes first.
+- A message that isn't lost arrives, unless a timeout comes first. It takes at least its link delay,
+  and at most that plus the jitter.
+- A message never arrives before one that its peer sent earlier in that negotiation.
 - A lost message never arrives. A message is never lost if its kind's chance is 0, and always is if
   that's 1,000,000.
 - A negotiation that loses a message times out, and both peers go back to the roles that they last
   agreed on.
-- An event has `lost` or `arrives_us` just when it sends a message and its peer has link jitter or loss.
+- If a peer has link jitter or loss, each event in which it sends a message shows `lost` or the true
+  `arrives_us`. No other event has either.
 
 Back-offs:
 - When a request arrives and the peer's own is unanswered, it backs off, or gives up if it has used
   its retries. Otherwise it hears it.
 - A peer's n-th back-off in a negotiation lies within the n-th window, which doubles up to the cap.
-- No back-off is shorter than its peer's `min_backoff_us`, and within a negotiation a peer never asks
-  again sooner than that after it collided.
-- The peer asks again exactly when that delay ends, unless it has heard a request or the negotiation
-  has timed out by then. It never asks again in that negotiation at any other time.
+- A peer retries exactly when its back-off ends, unless it has heard a request or the negotiation has
+  timed out by then. It never retries at any other time.
+- No back-off is shorter than its peer's `min_backoff_us`, so no retry comes sooner than that after a
+  collision. This holds only for retries: the peer can answer a request sooner, or make its next
+  first ask as soon as the negotiation ends.
 
 Roles:
 - A negotiation's first event is a request, and shows the roles that were last agreed. Later events
@@ -118,27 +121,25 @@ Roles:
   answer takes just as long as the script says.
 - A negotiation that times out or is rejected leaves both peers in the roles that they last agreed
   on, and one that's agreed exchanges them.
-- Every negotiation ends with one host and one device, and its last event shows those roles.
+- Every negotiation ends with one host and one device, and its last event shows those roles. In the
+  middle of a swap, both peers do hold the same role.
 
 Time:
 - A negotiation's events are in time order. It doesn't outlast the longer of the two timeouts, or
   time out before the shorter.
-- A simulation never overflows, panics or loops for ever, and each peer asks in as many negotiations
-  as it has asks.
+- A simulation never overflows, panics or loops for ever.
+- A peer with n asks in its script asks in exactly n negotiations.
 
-Runs (src/batches.stet and src/outcomes.stet):
-- Given a run and its script, a batch plays the run's next seeds in order, and each outcome comes
-  from its own seed's trace.
-- A batch has at most 500 seeds, and begins no more once it has played 500,000 events. Counting a
+Runs, which are played a batch of seeds at a time (src/batches.stet and src/outcomes.stet):
+- A batch plays the run's next seeds in order, and each outcome comes from its own seed's trace.
+- A batch has at most 500 seeds, and starts no new seed once it has played 500,000 events. Counting a
   trace's events is only tested.
 - An outcome's swaps, rejections, stalls, lost messages, rollbacks, longest negotiation and final
-  host are those of that trace.
+  host are those of its trace. Its count of collisions is only tested, and a run's totals are checked
+  at run time.
 
 The compiler also checks that the simulator reads nothing but the script and the seed, so within one
 build they always give the same trace.
-
-The proofs stop at those values. They don't cover loading a script or a run, saving an outcome, or
-writing JSON and CSV.
 
 ### Checked at run time
 The database refuses a commit that would break one of these (src/run_rules.stet), and tests try each:
@@ -151,7 +152,8 @@ The database refuses a commit that would break one of these (src/run_rules.stet)
 - A script is never changed, and nor are a run's script and range of seeds.
 
 Each check reads only what's new. So batches that were saved before these rules were added aren't
-checked, and nor is an operator's `truncate`.
+checked, and nor is an operator's `truncate`. The database doesn't compare an outcome with its trace,
+so it accepts the wrong ones that an older copy saves if it's left running after an upgrade.
 
 ### Only tested
 - That a seed's trace stays the same from one version to the next. src/pinned.tests pins large seeds,
@@ -168,7 +170,6 @@ checked, and nor is an operator's `truncate`.
 - Which values of `min_backoff_us` are accepted, and that a refusal names the field.
 - That scripts and runs from before jitter and loss still open, and finish, and that scripts from
   before `min_backoff_us` show 0 for it.
-- An outcome's count of collisions.
 - That stored outcomes, searches and CSV files match the traces.
 - That a run finishes, through crashes and lost replies.
 - That engineers can't reach each other's scripts and runs, and that no reply depends on another's,
