@@ -43,3 +43,49 @@ These aren't counted as bugs, and README.md or NOTES.md names all but 5 and 6. T
    a file with no rows.
 8. **Anyone who can reach the lab can fill its disk,** by more accounts or by replies that are kept
    under an `idempotency-key`. They can also tell from ids how many scripts and runs others have made.
+
+## 2027-01-07, of dd70727
+No bug was found. The code is the same as above, so this looked where that review didn't.
+
+### What was tried
+All of it ran against the built server, on Postgres.
+- Answers that can be worked out without a model. In eight runs of 100,000 seeds, from the smallest
+  seeds and the largest, the stalls, rollbacks, collisions and losses were as likely as the scripts
+  say, and so were losses of 10 per million in two more. In 1,000 random scripts, moving every ask
+  nearly an hour later, changing `first_host` or adding a late ask changed only what it should.
+- Accounts: names that differ by case or accents' encoding, eight joins at once under one name,
+  wrong passwords, logging out and leaving. One `idempotency-key` was used for another engineer,
+  body, route and session, after a deletion, and across an upgrade.
+- Repeated JSON keys, odd numbers, cursors from another order or list, and 32 odd script names, with
+  formulas, quotes and line breaks, read back from `runs.csv`. README.md's `curl` commands work in bash.
+- Upgrading from the first build (49a59ea) in the middle of three runs, with three new copies
+  starting at once. Its tokens, cursors and traces still held, and the runs' totals were right.
+- Freezing two of three copies for longer than their lease, losing the database for 150 s, and
+  restoring a `pg_dump` that was taken in the middle of six runs. Every run ended with the right totals.
+- 14,000,000 outcomes from seven engineers, query plans left over from nearly empty tables, paging
+  through 100,000 seeds by `order=longest` (7 s), 24 exports behind 30 costly runs, an export while
+  its script is deleted, and six full quotas deleted at once (9 s, of a request's 30 s).
+
+### For the owner to decide
+These aren't counted as bugs. They're numbered on from the eight above, and the worst is first.
+README.md and NOTES.md name only part of 9 and 12.
+
+9. **A search of an unfinished run looks complete.** With 1,852 of 100,000 seeds played,
+   `/runs/:id/outcomes?order=longest&longer_than_us=1000` gave 200 with no items and no `next`. Once
+   the run was done, it gave 48 seeds. NOTES.md allows this, but nothing in the reply says that the
+   run is going on, though the export gets 409 for that very reason.
+10. **A filtered export looks like the whole run.** For 5,000 seeds of the example, `?stalled=false`
+    gives 4,356 rows under the same headings and file name as the full export. A reviewer who's
+    handed it sees no stalls, and only the gaps in its seeds hint at the 644 that were left out.
+11. **A leaked password or token can't be withdrawn.** No route changes a password, and logging out
+    ends only its own session, so another token goes on working, for up to 30 days. The engineer's
+    only remedy is `DELETE /me`, which deletes all of their work.
+12. **One engineer's deletion can hold up everyone.** While a script with 2,000,000 seeds was being
+    deleted, its owner sent 20 new scripts at once. Another engineer's `GET /runs/:id` then took
+    2.4 s, where it took under 0.01 s without those 20. NOTES.md says only that the owner's own
+    changes and runs wait.
+13. **README.md doesn't say how to restore a backup.** After a plain `pg_restore`, a token that had
+    been logged out worked again, and a new run got the id of one that the restore had lost, which an
+    exported file may still name. The step in `stet doc SQL-OPERATIONS.backups` did end old sessions.
+14. **`/healthz` gives 200 while the database is down.** It did so 150 s into an outage, when
+    `GET /runs` got 503, so a monitor that watches it wouldn't notice.
