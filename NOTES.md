@@ -1,12 +1,5 @@
 # Notes
 
-## Open questions
-1. What should happen when a peer's `min_backoff_us` is `first_window_us` or more? The ticket allows
-   up to an hour, but no first back-off could then be both that long (rule 11) and within its window
-   (rule 2, from SPEC.md). For now such a script gets 400, naming the field, so both rules hold, and
-   the engineer has to widen the first window. To accept it, a back-off would have to be allowed to
-   outlast its window, which changes SPEC.md.
-
 ## Rules that must always hold
 1. The same script and seed always give me the same trace.
 2. A peer's n-th back-off is within its window, which doubles with each collision, up to my cap.
@@ -49,8 +42,9 @@
 - Within one microsecond, a timeout comes first, then arrivals, then sends, and a goes before b.
 
 ### The shortest back-off
-- `min_backoff_us` has to be less than `first_window_us`, unless the script rules out back-offs,
-  because `max_retries` is 0 or either peer has no asks. The times of the asks aren't looked at.
+- A back-off never outlasts its window. So `min_backoff_us` has to be less than `first_window_us`,
+  unless the script rules out back-offs, because `max_retries` is 0 or either peer has no asks. The
+  times of the asks aren't looked at.
 - It only holds up a retry. A peer that's waiting answers a request as soon as ever, and if a timeout
   ends its wait, its next first ask isn't held up.
 
