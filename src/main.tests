@@ -311,15 +311,22 @@ test "a run counts its lost messages and rollbacks" {
   })
 }
 
+const slow_clash = Script {
+  ..clash,
+  a: PeerScript { ..clash.a, min_backoff_us: 12 },
+  b: PeerScript { ..clash.b, min_backoff_us: 12 },
+}
+
+fn expect_slow_clash_totals(run: Reply) {
+  expect run.int_at("swaps") == 3870 and run.int_at("stalls") == 1130
+  expect run.int_at("collisions") == 16_132 and run.int_at("rollbacks") == 464
+}
+
 test "a run keeps to its script's shortest back-offs" {
   with_server(() => {
-    var given = clash
-    given.a.min_backoff_us = 12
-    given.b.min_backoff_us = 12
     ann = join("ann")
-    run = when_done(ann, post_run(ann, add_script(ann, "slow", given), 5000).int_at("id"))
-    expect run.int_at("swaps") == 3870 and run.int_at("stalls") == 1130
-    expect run.int_at("collisions") == 16_132 and run.int_at("rollbacks") == 464
+    started = post_run(ann, add_script(ann, "slow", slow_clash), 5000)
+    expect_slow_clash_totals(when_done(ann, started.int_at("id")))
   })
 }
 
@@ -739,9 +746,9 @@ OldQueue is jobs_sql.Queue<Owner> {
   Value = OldJob
 }
 
-fn queue_old_run() {
+fn queue_old_run(run_id: Int) {
   with db.Pool = db.new_pool(), db.Db = test_db.of_scene() {
-    db.transaction(tx => OldQueue {}.add(edit tx, test_db.owner("old"), OldJob { run_id: 2 }))
+    db.transaction(tx => OldQueue {}.add(edit tx, test_db.owner("old"), OldJob { run_id }))
   }
 }
 
@@ -775,7 +782,7 @@ test "an old run opens, and doesn't claim that it had no rollbacks" {
 
 test "an old run finishes without counting rollbacks, and a new run of its script counts them" {
   with_old_work(engineer => {
-    queue_old_run()
+    queue_old_run(2)
     expect_clash_totals(when_done(engineer, 2), rollbacks: "null")
     lines = lines_of(engineer.get("/runs/2/outcomes.csv?lost=false"))
     expect lines.size == 1 + 5000 and lines[1..].all(line => line.ends_with("|0|"))
@@ -825,6 +832,40 @@ test "an old script shows shortest back-offs of 0, and has the totals that it ha
 
     run = when_done(engineer, post_run(engineer, 1, 5000).int_at("id"))
     expect_clash_totals(run, rollbacks: "260")
+  })
+}
+
+// ## Copies of different ages on one database
+// slow/older_copy.py tries these with a real older build.
+
+const steps_before_copies_were_checked = 20
+
+// Script 1 is `saved`, and its run 1 has 5,000 seeds to play, and no job yet.
+fn with_unplayed_run(saved: Text, scene: fn(TestClient)) {
+  work: List<Sql> = [
+    "insert into st_member (id, name, login_name, stamp) values ('old', 'old', 'old', '')",
+    "insert into script (member_id, name, script) values ('old', 'mine', {saved})",
+    "insert into run (member_id, script_id, first_seed, seed_count) values ('old', 1, 0, 5000)",
+  ]
+
+  steps = database.Migrations.steps[..steps_before_copies_were_checked]
+  test_db.run(main, steps, inserts: work, () => scene(log_in_as_old()))
+}
+
+// What a copy that has never heard of `min_backoff_us` saves for seed 0 of any variant of `clash`.
+const older_copys_batch: List<Sql> = [
+  "insert into outcome values (1, 0, 'b', 1, 0, 0, 3, 133, 0, 0)",
+  "update run set seeds_done = 1, swaps = 1, collisions = 3, longest_us = 133",
+]
+
+test "a run with shortest back-offs waits for a copy that knows of them" {
+  with_unplayed_run(json.encode(slow_clash), engineer => {
+    expect broken_rule(older_copys_batch) is not none
+    waiting = engineer.get("/runs/1")
+    expect waiting.text_at("status") == "running" and waiting.int_at("seeds_done") == 0
+
+    queue_old_run(1)
+    expect_slow_clash_totals(when_done(engineer, 1))
   })
 }
 

@@ -10,8 +10,9 @@ PASSWORD = "a rather long password"
 
 
 class Client:
-    def __init__(self, token=None):
+    def __init__(self, token=None, port=None):
         self.token = token
+        self.url = f"http://127.0.0.1:{port}" if port else os.environ["URL"]
 
     def reply_to(self, method, path, body=None):
         """Returns the status and the body."""
@@ -19,7 +20,7 @@ class Client:
         if self.token:
             headers["authorization"] = f"Bearer {self.token}"
         data = None if body is None else json.dumps(body).encode()
-        request = urllib.request.Request(os.environ["URL"] + path, data, headers, method=method)
+        request = urllib.request.Request(self.url + path, data, headers, method=method)
         try:
             reply = urllib.request.urlopen(request, timeout=60)
         except urllib.error.HTTPError as refusal:
@@ -63,12 +64,13 @@ def wait_until(what, is_true):
         time.sleep(0.05)
 
 
-def is_up():
+def is_up(port=None):
     try:
-        return Client().reply_to("GET", "/healthz")[0] == 200
+        return Client(port=port).reply_to("GET", "/healthz")[0] == 200
     except OSError:
         return False
 
 
-def start_server(log=None):
-    return subprocess.Popen([os.environ["PROGRAM"]], stderr=log)
+def start_server(log=None, port=None, program=None):
+    settings = {**os.environ, "PORT": str(port or os.environ["PORT"])}
+    return subprocess.Popen([program or os.environ["PROGRAM"]], stderr=log, env=settings)
