@@ -869,6 +869,29 @@ test "a run with shortest back-offs waits for a copy that knows of them" {
   })
 }
 
+test "an older copy's batch is saved only if neither peer has a shortest back-off" {
+  var given = clash
+  given.a.min_backoff_us = each(0, 1, 15)
+  given.b.min_backoff_us = each(0, 1, 15)
+  with_unplayed_run(json.encode(given), _ => {
+    expect (broken_rule(older_copys_batch) is none) == (given == clash)
+  })
+}
+
+// Here this build is the older one. A later build has saved a field in one of the script's objects.
+test "a copy saves no outcome for a script that has any field that it doesn't know" {
+  known = json.encode(clash)
+  starts = List.filled_by(known.size, i => i).filter(i => known.bytes[i] == '{')
+  at = starts[each(0..starts.size)]
+  with_unplayed_run(known[..at + 1] + `"newer_us":7,` + known[at + 1..], engineer => {
+    queue_old_run(1)
+    _ = post_run(engineer, 1, 1)
+    wait(1m)
+    expect engineer.get("/runs/1").text_at("status") == "running"
+    expect test_db.rows("select 1 from outcome").is_empty()
+  })
+}
+
 // ## Access
 
 fn set_up_engineer(name: Str) -> Customer {
