@@ -7,9 +7,10 @@
 3. When a negotiation times out, both peers go back to the roles that they last agreed on.
 4. The peers never agree to both be host, or to both be device. They only agree to a swap after one
    has accepted and the other has confirmed.
-5. A run counts each of my seeds exactly once, even if the server crashes, and what it lists and
-   exports for a seed is what that seed's trace shows. A run from before rollbacks were counted
-   never claims a number of them, even for the seeds that it plays now.
+5. A run counts each of my seeds exactly once, even if the server crashes. What it saves, lists and
+   exports for a seed is what that seed's trace shows, even while an older copy is still serving. A
+   run from before rollbacks were counted never claims a number of them, even for the seeds that it
+   plays now.
 6. No other engineer can see or change my scripts and runs.
 7. A negotiation that loses a message always times out, so both peers go back to the roles that they
    last agreed on.

@@ -14,8 +14,7 @@ Build it with `stet build`, and give it a Postgres database, version 14 or later
 
 To try it on a development database instead, run `kit/bin/with-database tmp/main`. It listens on
 127.0.0.1:8080, unless you set HOST and PORT. HOSTS lists the names that it answers to. Several
-copies can share a database. When you upgrade from a build that has no `min_backoff_us`, stop its
-copies first, since they'd play scripts without it. It won't start on the upgraded database.
+copies can share a database, but see Upgrading, below.
 
     TOKEN=$(curl -s 127.0.0.1:8080/join --json '{"name": "ann", "password": "correct horse staple"}' |
       python3 -c 'import json, sys; print(json.load(sys.stdin)["token"])')
@@ -86,6 +85,19 @@ All but the first row need the token. A list gives `items`, and a `next` to send
 | `GET /runs/:id/outcomes.csv` | A row for each seed of a finished run. Takes the same filters |
 | `GET /runs.csv` | A row for each run, with its totals |
 
+## Upgrading
+Once this build has started on a database, an older copy that's still serving can't save an outcome
+for a script that has a `min_backoff_us` above 0, and answers 400 if it's asked to run one. Such a run
+stays `running` until an up-to-date copy finishes it, as does any run that one has started or played.
+If an older copy has been failing a run that was already under way, the next try can be 10 minutes off.
+
+Still, stop older copies soon, because of what they can get wrong:
+- One from before `min_backoff_us` shows a script without it, and plays its traces as if it were 0, so
+  those can contradict the run's outcomes. It refuses a new script that has the field, and can't be
+  started again. One from before jitter and loss does the same with those.
+- Outcomes that it saved before this build first started stay as they are. If it was serving while a
+  script with a minimum was run, run that script again.
+
 ## What's proved, and what's tested
 ### Proved
 These hold for every script that the lab accepts, and every seed (`play` in src/traces.stet, with
@@ -150,10 +162,11 @@ The database refuses a commit that would break one of these (src/run_rules.stet)
   them, in its totals or its outcomes.
 - An outcome is never changed, and is only deleted with its run.
 - A script is never changed, and nor are a run's script and range of seeds.
+- A copy can only start a run or save a batch if it shows that it read every field of the script. An
+  older copy, which shows nothing, can only do so if neither peer has a minimum back-off.
 
 Each check reads only what's new. So batches that were saved before these rules were added aren't
-checked, and nor is an operator's `truncate`. The database doesn't compare an outcome with its trace,
-so it accepts the wrong ones that an older copy saves if it's left running after an upgrade.
+checked, and nor is an operator's `truncate`. The database doesn't compare an outcome with its trace.
 
 ### Only tested
 - That a seed's trace stays the same from one version to the next. src/pinned.tests pins large seeds,
@@ -171,7 +184,8 @@ so it accepts the wrong ones that an older copy saves if it's left running after
 - That scripts and runs from before jitter and loss still open, and finish, and that scripts from
   before `min_backoff_us` show 0 for it.
 - That stored outcomes, searches and CSV files match the traces.
-- That a run finishes, through crashes and lost replies.
+- That a run finishes, through crashes and lost replies, and beside a real older copy. That last test
+  is slow/older_copy.py, which is run by hand.
 - That engineers can't reach each other's scripts and runs, and that no reply depends on another's,
   apart from the gaps in ids (NOTES.md). How long a reply takes isn't tested.
 - That quotas hold in a race, and that an engineer can add and delete scripts and runs, or leave,

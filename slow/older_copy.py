@@ -5,7 +5,6 @@ It builds that copy from git, so the gate doesn't run it. From the project's top
 
     stet build && DATA=$(mktemp -d) kit/bin/with-database slow/older_copy.py
 """
-import json
 import os
 import subprocess
 import sys
@@ -35,9 +34,7 @@ def check_runs_with_minimums(ann, ann_at_older):
     started_at = time.monotonic()
     runs = [ann.start_run(script, 5000) for _ in range(20)]
     status, text = ann_at_older.reply_to("POST", f"{script}/runs", {"seed_count": 5000})
-    assert status in (202, 409), (status, text)
-    if status == 202:
-        runs.append(f"/runs/{json.loads(text)['id']}")
+    assert status == 400, (status, text)
 
     for run in runs:
         totals = totals_of(ann.when_done(run))

@@ -28,22 +28,39 @@ NextBatch is Json { is_saved = true }
 
 data Batches {}
 
+// A copy that can't save a batch would take its job again and again, and each failure would put the
+// job off for longer. So older copies don't know this name. Change it when a script gains a field.
 Batches is jobs_sql.Queue<Owner> {
+  name = "batches_with_minimums"
+  Value = NextBatch
+}
+
+// The jobs that older builds have queued. A run leaves this queue once we've played a batch of it.
+data OlderBatches {}
+
+OlderBatches is jobs_sql.Queue<Owner> {
   name = "batches"
   Value = NextBatch
+}
+
+// Tells the database what this build makes of a script, so that it refuses to start a run or save a
+// batch if that leaves out a field (run_rules.stet). It lasts until the transaction ends.
+pub fn declare_script(edit tx: Tx, as_read: Script) {
+  tx.execute("select set_config('lab.script_as_read', {json.encode(as_read)}, true)")
 }
 
 pub fn queue_next(edit tx: Tx, engineer: Locked, run_id: Id<Runs>) {
   Batches {}.add(edit tx, engineer.owner, NextBatch { run_id })
 }
 
-pub fn work() {
-  // A batch only fails if the server or the database does, or a bug makes it break a rule. Another
-  // try gets past those once they're mended. The work is all computing, so more at once would only
-  // slow down requests.
-  options = jobs.Options { give_up: :not_ever, max_concurrent: 2 }
-  Batches {}.run(:exact, play, save, options)
-}
+// A batch only fails if the server or the database does, or if it breaks a rule, through a bug or
+// because this copy is too old for its script. Another try gets past those once they're mended. The
+// work is all computing, so more at once would only slow down requests.
+const options = jobs.Options { give_up: :not_ever, max_concurrent: 2 }
+
+pub fn work() { Batches {}.run(:exact, play, save, options) }
+
+pub fn work_for_older_builds() { OlderBatches {}.run(:exact, play, save, options) }
 
 // Returns the run and its script, or none if they've been deleted.
 fn look_up(owner: Owner, run_id: Id<Runs>) -> (Run, Script)? {
@@ -53,10 +70,12 @@ fn look_up(owner: Owner, run_id: Id<Runs>) -> (Run, Script)? {
   })
 }
 
+data Played { script: Script, outcomes: List<Outcome> }
+
 // The queue gives this and `save` the same type, but no lock is held while a batch is played.
-fn play(engineer: Locked, job: jobs.Job<NextBatch>) -> List<Outcome> {
-  (found, given) = look_up(engineer.owner, job.value.run_id) else return []
-  play_next_seeds(found, given)
+fn play(engineer: Locked, job: jobs.Job<NextBatch>) -> Played? {
+  (found, given) = try look_up(engineer.owner, job.value.run_id)
+  Played { outcomes: play_next_seeds(found, given), script: given }
 }
 
 // How many events there are in the traces of the run's next `count` seeds.
@@ -100,10 +119,12 @@ fn play_next_seeds(found: Run, given: Script) -> List<Outcome> {
   played
 }
 
-fn save(engineer: Locked, edit tx: Tx, batch: NextBatch, played: List<Outcome>) {
+fn save(engineer: Locked, edit tx: Tx, batch: NextBatch, answer: Played?) {
+  played = answer else return
   before = tx.find<Run>(engineer.runs(), batch.run_id) else return
+  declare_script(edit tx, played.script)
   var after = copy before
-  recorded = played.map(outcome => before.as_recorded(outcome))
+  recorded = played.outcomes.map(outcome => before.as_recorded(outcome))
   for outcome in recorded { after.add(outcome) }
   _ = tx.insert_all(engineer.outcomes(batch.run_id), recorded)
   tx.save(engineer.runs(), before, after)

@@ -95,5 +95,8 @@ pub Migrations is db.Schema {
     // No table changes, but an older build would play a script without its shortest back-offs, and
     // save outcomes that its traces don't show. So it must not start.
     db.step("min_backoff", "select 1 as min_backoff").block_rollback(),
+
+    // This stops one that's already serving from saving them.
+    run_rules.knows_its_script,
   ]
 }

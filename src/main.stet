@@ -26,6 +26,7 @@ fn add_routes(edit router: http.Router<Text>) {
   results.add_routes(edit router)
   exports.add_routes(edit router)
   router.background(batches.work)
+  router.background(batches.work_for_older_builds)
   kept_replies.delete_when_expired(edit router)
   router.health("/healthz", () => true)
 }

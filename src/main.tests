@@ -860,7 +860,7 @@ const older_copys_batch: List<Sql> = [
 
 test "a run with shortest back-offs waits for a copy that knows of them" {
   with_unplayed_run(json.encode(slow_clash), engineer => {
-    expect broken_rule(older_copys_batch) is not none
+    expect broken_rule(older_copys_batch) == "run_knows_its_script"
     waiting = engineer.get("/runs/1")
     expect waiting.text_at("status") == "running" and waiting.int_at("seeds_done") == 0
 
@@ -885,10 +885,19 @@ test "a copy saves no outcome for a script that has any field that it doesn't kn
   at = starts[each(0..starts.size)]
   with_unplayed_run(known[..at + 1] + `"newer_us":7,` + known[at + 1..], engineer => {
     queue_old_run(1)
-    _ = post_run(engineer, 1, 1)
+    expect post_run(engineer, 1, 1).status() == 400
     wait(1m)
     expect engineer.get("/runs/1").text_at("status") == "running"
     expect test_db.rows("select 1 from outcome").is_empty()
+  })
+}
+
+test "an older copy isn't offered the batches of a run that this one has started" {
+  with_server(() => {
+    ann = join("ann")
+    id = post_run(ann, add_script(ann, "slow", slow_clash), 100_000).int_at("id")
+    expect test_db.rows("select queue = 'batches' from st_jobs") == [[some("f")]]
+    expect ann.delete("/runs/{id}").status() == 204
   })
 }
 

@@ -45,6 +45,7 @@ fn start(engineer: Locked, edit tx: Tx, id: Id<Scripts>, new: NewRun) -> Accepte
   _ = error.check_field("seed_count", last_seed, "goes past the largest seed")
   saved = scripts.find(edit tx, engineer.owner, id)
   check_quota(edit tx, engineer, new.seed_count)
+  batches.declare_script(edit tx, saved.script.value)
   started = row.required(tx.execute_one<Run>("""
     insert into {engineer.runs()} (script_id, first_seed, seed_count)
     values ({saved.id}, {new.first_seed}, {new.seed_count}) returning *
