@@ -702,6 +702,59 @@ test "the runs are exported with their totals, and a script's name can't run as 
   })
 }
 
+test "the runs are exported by script" {
+  with_server(() => {
+    ann = join("ann")
+    (one, other, bos) = (add_script(ann), add_script(ann), add_script(join("bo")))
+    _ = post_run(log_in("bo"), bos, 1)
+    for script_id in [one, one, other] {
+      _ = when_done(ann, post_run(ann, script_id, 1).int_at("id"))
+    }
+
+    all = lines_of(ann.get("/runs.csv"))
+    expect all.size == 1 + 3
+    expect lines_of(ann.get("/runs.csv?script_id={one}")) == all[..3]
+    expect lines_of(ann.get("/runs.csv?script_id={other}")) == [all[0], all[3]]
+    for script_id in [bos, 99] {
+      expect lines_of(ann.get("/runs.csv?script_id={script_id}")) == all[..1]
+    }
+  })
+}
+
+// ## Query parameters
+
+fn expect_refused(reply: Reply, parameter: Str) {
+  expect reply.status() == 400 and reply.text_at("field") == parameter
+}
+
+test "a mistyped or empty filter is refused by name, in the list of outcomes and in its export" {
+  with_server(() => {
+    ann = join("ann")
+    _ = when_done(ann, post_run(ann, add_script(ann), 5000).int_at("id"))
+    for path in ["/runs/1/outcomes", "/runs/1/outcomes.csv"] {
+      for query in ["staled=true", "longer_than=150", "stalled", "longer_than_us="] {
+        expect_refused(ann.get("{path}?{query}"), query.cut('=').0)
+      }
+    }
+
+    expect_refused(ann.get("/runs/1/outcomes.csv?order=longest"), "order")
+    expect ann.get("/runs/1/outcomes?order=longest").status() == 200
+    stalled = ann.get("/runs/1/outcomes?stalled=true")
+    expect stalled.int_at("items.size") == 644 and stalled.int_at("items.0.seed") == 5
+  })
+}
+
+test "a run isn't started or listed by a parameter that its route doesn't take" {
+  with_server(() => {
+    ann = join("ann")
+    path = "/scripts/{add_script(ann)}/runs?first_seed=100"
+    expect_refused(ann.post(path, `{"seed_count":5}`), "first_seed")
+    expect ann.get("/runs").int_at("items.size") == 0
+    expect_refused(ann.get("/runs?script=1"), "script")
+    expect_refused(ann.get("/runs?script_id="), "script_id")
+  })
+}
+
 // ## Work that was saved before jitter and loss
 
 const steps_before_losses = 14
