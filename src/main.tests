@@ -9,7 +9,10 @@ import server/access_test { Customer }
 import server/auth { Owner }
 import server/db { Schema }
 import server/jobs_sql
-import server/scenarios { Reply, TestClient, anonymous, as_user, becomes_true, kill, start, wait }
+import server/scenarios {
+  Reply, TestClient, anonymous, as_user, becomes_true, fill_in_path, kill, served_routes, start,
+  wait,
+}
 import server/test_db
 import server/two_worlds
 import ./helpers { clash }
@@ -752,6 +755,34 @@ test "a run isn't started or listed by a parameter that its route doesn't take" 
     expect ann.get("/runs").int_at("items.size") == 0
     expect_refused(ann.get("/runs?script=1"), "script")
     expect_refused(ann.get("/runs?script_id="), "script_id")
+  })
+}
+
+const public_paths: List<Text> = ["/join", "/login", "/healthz"]
+const filters: List<Text> = ["longer_than_us", "stalled", "lost", "rolled_back", "script_id"]
+
+// No parameter can be "x". So a route has to refuse that whether it takes the parameter or not, and
+// any other reply means that it was ignored. The routes are the server's own, so a new one is
+// tried.
+test "no route that needs a token ignores a query parameter" {
+  with_server(() => {
+    ann = join("ann")
+    _ = when_done(ann, post_run(ann, add_script(ann), 1).int_at("id"))
+    before = (ann.get("/scripts").body, ann.get("/runs").body)
+    names = filters + ["order", "limit", "after", "seed", "id", "Stalled", "stalled[]"]
+    queries = names.map(name => "{name}=x") + filters.map(name => "{name}=") + filters + ["other"]
+    routes = served_routes().filter(((_, pattern)) => not public_paths.has(pattern))
+    expect routes.size >= 14
+    for (method, pattern) in routes {
+      path = fill_in_path(pattern, ["1"])[0]
+      for query in queries {
+        expect_refused(ann.call(method, "{path}?{query}", ""), query.cut('=').0)
+      }
+
+      expect anonymous().call(method, "{path}?other=x", "").status() == 401
+    }
+
+    expect (ann.get("/scripts").body, ann.get("/runs").body) == before
   })
 }
 
