@@ -84,4 +84,6 @@
 - Until a run is done, its totals and outcomes cover the seeds so far, and exporting its outcomes
   gets 409.
 - Someone else's script or run gets 404.
+- A bad token gets 401 whatever the query. Of several unknown query parameters, the first is named.
+  An empty `?after=` isn't a filter, and asks for the first page.
 - A request that's sent again with the same `idempotency-key` header makes no second script or run.

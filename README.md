@@ -69,7 +69,9 @@ timeout drops it first. If it has ask jitter, its first `asked` in each negotiat
 A seed draws the same back-off delays with and without these fields, so you can compare the two.
 
 ## Routes
-All but the first row need the token. A list gives `items`, and a `next` to send back as `?after=`.
+All but the first row need the token. Those answer 400 to a query parameter that they don't take, or a
+filter with no value, and name it. A list takes `?limit=`, and gives `items` and a `next` to send back
+as `?after=`. An export takes neither.
 
 | Route | What it does |
 |-|-|
@@ -82,8 +84,8 @@ All but the first row need the token. A list gives `items`, and a `next` to send
 | `GET /runs` | List the runs. Takes `?script_id=` |
 | `GET /runs/:id`, `DELETE /runs/:id` | Show a run's progress and totals, or stop and delete it |
 | `GET /runs/:id/outcomes` | Each seed's swaps, rejections, stalls, collisions, longest negotiation, lost messages and rollbacks. Takes `?order=longest`, and the filters `?longer_than_us=`, `?stalled=`, `?lost=` and `?rolled_back=`. The last three are `true` or `false`, and a seed has to match all that you give |
-| `GET /runs/:id/outcomes.csv` | A row for each seed of a finished run. Takes the same filters |
-| `GET /runs.csv` | A row for each run, with its totals |
+| `GET /runs/:id/outcomes.csv` | A row for each seed of a finished run. Takes the same filters, but not `?order=` |
+| `GET /runs.csv` | A row for each run, with its totals. Takes `?script_id=` |
 
 ## Upgrading
 Once this build has started on a database, an older copy that's still serving can't save an outcome
@@ -183,6 +185,7 @@ checked, and nor is an operator's `truncate`. The database doesn't compare an ou
 - Which values of `min_backoff_us` are accepted, and that a refusal names the field.
 - That scripts and runs from before jitter and loss still open, and finish, and that scripts from
   before `min_backoff_us` show 0 for it.
+- That no route that needs a token ignores a query parameter.
 - That stored outcomes, searches and CSV files match the traces.
 - That a run finishes, through crashes and lost replies, and beside a real older copy. That last test
   is slow/older_copy.py, which is run by hand.

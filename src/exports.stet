@@ -46,12 +46,12 @@ fn end_with_tally(edit sheet: csv.Writer, tally: Tally) {
 
 data NamedRun is Row { script_name: Text, run: Run }
 
-// One row for each of the engineer's runs.
-fn export_runs(engineer: SignedIn<Text>, edit tx: Tx) -> Response {
+// One row for each of the engineer's runs that matches the filter.
+fn export_runs(engineer: SignedIn<Text>, edit tx: Tx, filter: runs.Filter) -> Response {
   owner = engineer.owner()
   found = tx.all<NamedRun>("""
     select script.name as script_name, run.*
-    from {access.runs(owner)} join {access.scripts(owner)} on script.id = run.script_id
+    from {runs.matching(owner, filter)} join {access.scripts(owner)} on script.id = run.script_id
     order by run.id
     """)
 

@@ -15,6 +15,7 @@ import ./accounts
 import ./batches
 import ./database
 import ./exports
+import ./parameters
 import ./results
 import ./runs
 import ./scripts
@@ -55,6 +56,7 @@ fn main() {
         request => members_sql.identify_caller(request, database.accounts),
         http.coded_errors,
         add_routes,
+        order: parameters.OnlyKnown {},
       )
     }
   })

@@ -740,8 +740,12 @@ test "a mistyped or empty filter is refused by name, in the list of outcomes and
       }
     }
 
-    expect_refused(ann.get("/runs/1/outcomes.csv?order=longest"), "order")
-    expect ann.get("/runs/1/outcomes?order=longest").status() == 200
+    for query in ["order=longest", "limit=5", "after="] {
+      expect_refused(ann.get("/runs/1/outcomes.csv?{query}"), query.cut('=').0)
+      expect ann.get("/runs/1/outcomes?{query}").status() == 200
+    }
+
+    expect ann.call("HEAD", "/runs/1/outcomes.csv?stalled=true", "").status() == 200
     stalled = ann.get("/runs/1/outcomes?stalled=true")
     expect stalled.int_at("items.size") == 644 and stalled.int_at("items.0.seed") == 5
   })
@@ -769,7 +773,7 @@ test "no route that needs a token ignores a query parameter" {
     ann = join("ann")
     _ = when_done(ann, post_run(ann, add_script(ann), 1).int_at("id"))
     before = (ann.get("/scripts").body, ann.get("/runs").body)
-    names = filters + ["order", "limit", "after", "seed", "id", "Stalled", "stalled[]"]
+    names = filters + ["order", "limit", "seed", "id", "Stalled", "stalled[]"]
     queries = names.map(name => "{name}=x") + filters.map(name => "{name}=") + filters + ["other"]
     routes = served_routes().filter(((_, pattern)) => not public_paths.has(pattern))
     expect routes.size >= 14
@@ -779,6 +783,9 @@ test "no route that needs a token ignores a query parameter" {
         expect_refused(ann.call(method, "{path}?{query}", ""), query.cut('=').0)
       }
 
+      // The library's own refusal of a cursor names it only in the message.
+      cursor = ann.call(method, "{path}?after=x", "")
+      expect cursor.status() == 400 and cursor.text_at("message").contains("after")
       expect anonymous().call(method, "{path}?other=x", "").status() == 401
     }
 

@@ -14,12 +14,15 @@ import ./runs
 
 pub fn add_routes(edit router: http.Router<Text>) { router.query("GET /runs/:id/outcomes", list) }
 
-pub data Search is http.Query {
+pub data Search {
   stalled: Bool? = none,
   longer_than_us: Int? = none,
   lost: Bool? = none,
   rolled_back: Bool? = none,
 }
+
+// A filter with no value gets 400, and isn't taken as left out.
+pub Search is http.Query { null_is_none = false }
 
 pub fn matching(owner: Owner, found: Run, search: Search) -> sql.Rows<Outcomes> {
   // An empty list would look as if there had been none.

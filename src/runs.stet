@@ -72,12 +72,17 @@ fn check_quota(edit tx: Tx, engineer: Locked, new_seeds: SeedCount) {
   }
 }
 
-data Filter is http.Query { script_id: Int? = none }
+pub data Filter { script_id: Int? = none }
+pub Filter is http.Query { null_is_none = false }
+
+pub fn matching(owner: Owner, filter: Filter) -> sql.Rows<Runs> {
+  var rows = access.runs(owner)
+  if filter.script_id is some(id) { rows = rows.where("script_id = {id}") }
+  rows
+}
 
 fn list(engineer: SignedIn<Text>, filter: Filter, paging: owned.Wanted<100>) -> Page<RunView> {
-  var rows = access.runs(engineer.owner())
-  if filter.script_id is some(id) { rows = rows.where("script_id = {id}") }
-  page = db.page<Run>(rows, "id desc", paging.page())
+  page = db.page<Run>(matching(engineer.owner(), filter), "id desc", paging.page())
   Page { items: page.items.map(view_of), next: page.next }
 }
 
