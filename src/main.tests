@@ -638,6 +638,34 @@ fn expect_found(client: TestClient, run_id: Int, search: Str, wanted: [Outcome])
     == wanted.map(outcome => some(outcome.seed))
 }
 
+// Has the database refuse any batch past a run's first, for as long as `steps` takes.
+fn with_runs_held(steps: fn()) {
+  expect broken_rule(["alter table run add constraint held check (seeds_done <= 500)"]) is none
+  steps()
+  expect broken_rule(["alter table run drop constraint held"]) is none
+}
+
+fn expect_progress(page: Reply, items: Int, status: Str, seeds_done: Int) {
+  expect page.int_at("items.size") == items and not page.contains(`"next"`)
+  expect page.text_at("status") == status
+  expect page.int_at("seeds_done") == seeds_done and page.int_at("seed_count") == 5000
+}
+
+test "a page of outcomes says how much of its run has been played" {
+  with_server(() => {
+    ann = join("ann")
+    with_runs_held(() => {
+      _ = post_run(ann, add_script(ann), 5000)
+      wait(5s)
+      expect_progress(ann.get("/runs/1/outcomes?longer_than_us=200"), 0, "running", 500)
+      expect_progress(ann.get("/runs/1/outcomes?limit=1000"), 500, "running", 500)
+    })
+
+    _ = when_done(ann, 1)
+    expect_progress(ann.get("/runs/1/outcomes?longer_than_us=200"), 0, "done", 5000)
+  })
+}
+
 // ## Exports
 
 fn lines_of(reply: Reply) -> List<Text> {
