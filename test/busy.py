@@ -1,5 +1,5 @@
 #!/usr/bin/env python3
-"""Has an engineer make changes while their runs are being played, on a real database.
+"""Has an engineer make changes and searches while their runs are being played, on a real database.
 
 A scene can't show these races, since its statements take no time.
 """
@@ -57,6 +57,31 @@ def check_racing_for_the_quota():
     counts = {status: statuses.count(status) for status in set(statuses)}
     assert counts == {202: 997, 409: 23}, counts
     leave(bo)
+
+
+def check_searching_while_seeds_are_played():
+    """Each page has just the matches among the seeds that it says have been played."""
+    ed = join("ed")
+    lossy = {**PEER, "loss_per_million": {"confirm": 8000}}  # So that all the matches fit on a page.
+    run = ed.start_run(ed.add_script(lossy, BACKOFF), 100_000)
+
+    def search_until_done(order):
+        pages = []
+        while not pages or pages[-1]["status"] != "done":
+            pages.append(ed.call("GET", f"{run}/outcomes?lost=true&order={order}"))
+        return pages
+
+    with ThreadPoolExecutor(4) as pool:
+        pages = [page for each in pool.map(search_until_done, ["seed", "longest"] * 2) for page in each]
+
+    rows = csv.DictReader(io.StringIO(ed.send("GET", f"{run}/outcomes.csv")))
+    matches = [int(row["seed"]) for row in rows if row["lost_messages"] != "0"]
+    assert any(page["items"] and page["status"] == "running" for page in pages)
+    for page in pages:
+        assert page["seed_count"] == 100_000
+        assert page["status"] == ("done" if page["seeds_done"] == 100_000 else "running")
+        found = sorted(outcome["seed"] for outcome in page["items"])
+        assert found == [seed for seed in matches if seed < page["seeds_done"]], page["seeds_done"]
 
 
 def make_random_changes(engineer, rng, scripts, runs, count):
@@ -131,6 +156,7 @@ try:
         check_leaving,
         check_deleting_scripts,
         check_racing_for_the_quota,
+        check_searching_while_seeds_are_played,
         check_any_changes_at_once,
         check_leaving_among_other_changes,
     ]:
