@@ -23,6 +23,7 @@
 12. A `min_backoff_us` only lengthens that peer's draws that are below it, and changes no other draw.
     So a script that leaves it out, or gives 0 for both peers, has exactly the traces that it always
     has, for every seed.
+13. A page of outcomes that says `done` was taken from all of the run's seeds.
 
 ## Other rules
 ### The protocol
@@ -82,7 +83,8 @@
 - An engineer's changes are made one at a time, so a large deletion holds up their others, and their
   runs, for a few seconds.
 - Until a run is done, its totals and outcomes cover the seeds so far, and exporting its outcomes
-  gets 409.
+  gets 409. Each page is of its own moment, so if an earlier page of `?order=longest` said `running`,
+  later seeds may belong before its `next`. Search again from the start.
 - Someone else's script or run gets 404.
 - A bad token gets 401 whatever the query. Of several unknown query parameters, the first is named.
   An empty `?after=` isn't a filter, and asks for the first page.

@@ -83,7 +83,7 @@ as `?after=`. An export takes neither.
 | `POST /scripts/:id/runs` | Play `seed_count` seeds in the background, from `first_seed` (default 0) |
 | `GET /runs` | List the runs. Takes `?script_id=` |
 | `GET /runs/:id`, `DELETE /runs/:id` | Show a run's progress and totals, or stop and delete it |
-| `GET /runs/:id/outcomes` | Each seed's swaps, rejections, stalls, collisions, longest negotiation, lost messages and rollbacks. Takes `?order=longest`, and the filters `?longer_than_us=`, `?stalled=`, `?lost=` and `?rolled_back=`. The last three are `true` or `false`, and a seed has to match all that you give |
+| `GET /runs/:id/outcomes` | Each seed's swaps, rejections, stalls, collisions, longest negotiation, lost messages and rollbacks. Takes `?order=longest`, and the filters `?longer_than_us=`, `?stalled=`, `?lost=` and `?rolled_back=`. The last three are `true` or `false`, and a seed has to match all that you give. Each page also has the run's `status`, `seeds_done` and `seed_count`, as of the same moment as its items |
 | `GET /runs/:id/outcomes.csv` | A row for each seed of a finished run. Takes the same filters, but not `?order=` |
 | `GET /runs.csv` | A row for each run, with its totals. Takes `?script_id=` |
 
@@ -187,6 +187,8 @@ checked, and nor is an operator's `truncate`. The database doesn't compare an ou
   before `min_backoff_us` show 0 for it.
 - That no route that needs a token ignores a query parameter.
 - That stored outcomes, searches and CSV files match the traces.
+- That a page of outcomes has just the matches among the seeds that it says have been played, even
+  while batches are being saved.
 - That a run finishes, through crashes and lost replies, and beside a real older copy. That last test
   is slow/older_copy.py, which is run by hand.
 - That engineers can't reach each other's scripts and runs, and that no reply depends on another's,

@@ -1,15 +1,16 @@
 // The routes for studying a run's outcomes.
 import error
+import json { Json }
 import sql
 import server/auth { Owner }
-import server/db { Page, Tx }
+import server/db { Tx }
 import server/http { SignedIn }
 import server/owned
 import server/row_ids { Id }
 import server/verbs { Verbs }
 import ./access { Outcomes, Runs }
 import ./outcomes { Outcome }
-import ./run { Run }
+import ./run { Run, Status }
 import ./runs
 
 pub fn add_routes(edit router: http.Router<Text>) { router.query("GET /runs/:id/outcomes", list) }
@@ -44,6 +45,16 @@ pub fn matching(owner: Owner, found: Run, search: Search) -> sql.Rows<Outcomes> 
 type Order = seed | longest
 data Sorting is http.Query { order: Order = :seed }
 
+// `router.query` reads the run and its outcomes at one moment, so the progress is true of the
+// items.
+data OutcomePage is Json {
+  items: List<Outcome>,
+  next: Text?,
+  status: Status,
+  seeds_done: Int,
+  seed_count: Int,
+}
+
 fn list(
   engineer: SignedIn<Text>,
   edit tx: Tx,
@@ -51,12 +62,19 @@ fn list(
   search: Search,
   sorting: Sorting,
   paging: owned.Wanted<1000>,
-) -> Page<Outcome> {
+) -> OutcomePage {
   found = runs.find(edit tx, engineer.owner(), id)
   order: sql.Order<Outcome> = match sorting.order {
     :seed => "seed"
     :longest => "longest_us desc, seed desc"
   }
 
-  tx.page<Outcome>(matching(engineer.owner(), found, search), order, paging.page())
+  page = tx.page<Outcome>(matching(engineer.owner(), found, search), order, paging.page())
+  OutcomePage {
+    items: page.items,
+    next: page.next,
+    status: found.status(),
+    seeds_done: found.seeds_done,
+    seed_count: found.seed_count,
+  }
 }
