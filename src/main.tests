@@ -703,6 +703,38 @@ test "a run's outcomes are exported once it's done" {
   })
 }
 
+fn file_name_of(reply: Reply) -> Text {
+  reply.header("content-disposition").split('"').get(1) else panic("the file has no name")
+}
+
+const outcome_headings =
+  "seed|final_host|swaps|rejections|stalls|collisions|longest_us|lost_messages|rollbacks"
+
+test "a filtered export says so, in its name and on its rows" {
+  with_server(() => {
+    ann = join("ann")
+    _ = when_done(ann, post_run(ann, add_script(ann), 5000).int_at("id"))
+    for (query, rows, first) in [
+      ("stalled=false", 4356, "0|b|1|0|0|3|133|0|0|stalled=false"),
+      ("rolled_back=true&stalled=true", 260, "63|a|0|0|1|4|200|0|1|stalled=true&rolled_back=true"),
+    ] {
+      reply = ann.get("/runs/1/outcomes.csv?{query}")
+      expect file_name_of(reply) == "run-1-outcomes-filtered.csv"
+      lines = lines_of(reply)
+      expect lines.size == 1 + rows and lines[1] == first
+    }
+
+    expect lines_of(ann.get("/runs/1/outcomes.csv?longer_than_us=200"))
+      == ["{outcome_headings}|filter"]
+
+    whole = ann.get("/runs/1/outcomes.csv")
+    expect file_name_of(whole) == "run-1-outcomes.csv" and lines_of(whole).size == 1 + 5000
+    expect whole.body.starts_with(
+      "\u{feff}{outcome_headings.replace("|", ",")}\r\n0,b,1,0,0,3,133,0,0\r\n"
+    )
+  })
+}
+
 test "both exports end with lost messages and then rollbacks" {
   with_server(() => {
     var given = clash
