@@ -735,6 +735,41 @@ test "a filtered export says so, in its name and on its rows" {
   })
 }
 
+// Every set of filters, with each as it's sent and as it's to be shown, in the order for showing.
+fn filter_sets() -> List<List<(Text, Text)>> {
+  var sets: List<List<(Text, Text)>> = [[]]
+  for name in ["longer_than_us", "stalled", "lost", "rolled_back"] {
+    values = match name {
+      "longer_than_us" => [("-1", "-1"), ("%2B0100", "100")]
+      else => [("1", "true"), ("false", "false")]
+    }
+
+    for set in copy sets {
+      for (sent, shown) in values { sets.push(set + [("{name}={sent}", "{name}={shown}")]) }
+    }
+  }
+
+  sets
+}
+
+test "whatever its filters, each row of an export is the whole run's, followed by just those" {
+  with_server(() => {
+    var given = clash
+    given.a.loss_per_million = Loss { request: 100_000, accept: 300_000, confirm: 300_000 }
+    ann = join("ann")
+    _ = when_done(ann, post_run(ann, add_script(ann, "lossy", given), 80).int_at("id"))
+    whole = lines_of(ann.get("/runs/1/outcomes.csv"))
+    for set in filter_sets()[1..] {
+      query = set.reversed().map(((sent, _)) => sent).join("&")
+      filter = set.map(((_, shown)) => shown).join("&")
+      rows = all_outcomes(ann, 1, query).map(outcome => "{whole[1 + outcome.seed]}|{filter}")
+      reply = ann.get("/runs/1/outcomes.csv?{query}")
+      expect lines_of(reply) == ["{outcome_headings}|filter"] + rows
+      expect file_name_of(reply) == "run-1-outcomes-filtered.csv"
+    }
+  })
+}
+
 test "both exports end with lost messages and then rollbacks" {
   with_server(() => {
     var given = clash
