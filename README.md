@@ -87,6 +87,10 @@ as `?after=`. An export takes neither.
 | `GET /runs/:id/outcomes.csv` | A row for each seed of a finished run. Takes the same filters, but not `?order=` |
 | `GET /runs.csv` | A row for each run, with its totals. Takes `?script_id=` |
 
+An export of outcomes is named `run-ID-outcomes.csv`. With any filter it's `run-ID-outcomes-filtered.csv`,
+and has a last column, `filter`, which holds the filters on every row, as in
+`longer_than_us=150&stalled=true&lost=false&rolled_back=true`. They're always in that order.
+
 ## Upgrading
 Once this build has started on a database, an older copy that's still serving can't save an outcome
 for a script that has a `min_backoff_us` above 0, and answers 400 if it's asked to run one. Such a run
@@ -186,7 +190,7 @@ checked, and nor is an operator's `truncate`. The database doesn't compare an ou
 - That scripts and runs from before jitter and loss still open, and finish, and that scripts from
   before `min_backoff_us` show 0 for it.
 - That no route that needs a token ignores a query parameter.
-- That stored outcomes, searches and CSV files match the traces.
+- That stored outcomes, searches and CSV files match the traces, and that a filtered file says so.
 - That a page of outcomes has just the matches among the seeds that it says have been played, even
   while batches are being saved.
 - That a run finishes, through crashes and lost replies, and beside a real older copy. That last test

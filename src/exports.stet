@@ -31,7 +31,7 @@ fn write_numbers(edit sheet: csv.Writer, numbers: [Int]) {
   for number in numbers { sheet.write_cell("{number}") }
 }
 
-fn end_with_tally(edit sheet: csv.Writer, tally: Tally) {
+fn write_tally(edit sheet: csv.Writer, tally: Tally) {
   write_numbers(edit sheet, [
     tally.swaps,
     tally.rejections,
@@ -41,7 +41,6 @@ fn end_with_tally(edit sheet: csv.Writer, tally: Tally) {
     tally.lost_messages,
   ])
   sheet.write_cell(if tally.rollbacks is some(count) { "{count}" } else { "" })
-  sheet.end_row()
 }
 
 data NamedRun is Row { script_name: Text, run: Run }
@@ -73,7 +72,8 @@ fn export_runs(engineer: SignedIn<Text>, edit tx: Tx, filter: runs.Filter) -> Re
       each.seeds_done,
       each.stalled_seeds,
     ])
-    end_with_tally(edit sheet, each.totals.value)
+    write_tally(edit sheet, each.totals.value)
+    sheet.end_row()
   }
 
   sheets.download("runs.csv", sheet)
@@ -94,15 +94,23 @@ fn export_outcomes(
   }
 
   rows = results.matching(engineer.owner(), found, search)
+
+  // A file may be renamed or cut up, so each row says what it was filtered by.
+  filter = search.as_query()
   var sheet = csv.Writer.for_people(',')
-  columns: List<Text> = ["seed", "final_host"]
-  sheet.write_row(columns + tally_columns)
+  var columns: List<Text> = ["seed", "final_host"]
+  columns += tally_columns
+  if filter is not none { columns.push("filter") }
+  sheet.write_row(columns)
   for outcome in tx.all<Outcome>("select * from {rows} order by seed") {
     if not tasks.yield_now() { fail error.unavailable("the export was interrupted") }
     sheet.write_cell("{outcome.seed}")
     sheet.write_cell(outcome.final_host.name)
-    end_with_tally(edit sheet, outcome.tally.value)
+    write_tally(edit sheet, outcome.tally.value)
+    if filter is some(query) { sheet.write_cell(query) }
+    sheet.end_row()
   }
 
-  sheets.download("run-{found.id.value}-outcomes.csv", sheet)
+  suffix = if filter is none { "" } else { "-filtered" }
+  sheets.download("run-{found.id.value}-outcomes{suffix}.csv", sheet)
 }

@@ -971,7 +971,7 @@ test "an old run finishes without counting rollbacks, and a new run of its scrip
     queue_old_run(2)
     expect_clash_totals(when_done(engineer, 2), rollbacks: "null")
     lines = lines_of(engineer.get("/runs/2/outcomes.csv?lost=false"))
-    expect lines.size == 1 + 5000 and lines[1..].all(line => line.ends_with("|0|"))
+    expect lines.size == 1 + 5000 and lines[1..].all(line => line.ends_with("|0||lost=false"))
 
     id = post_run(engineer, 1, 5000).int_at("id")
     expect_clash_totals(when_done(engineer, id), rollbacks: "260")

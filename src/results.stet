@@ -25,6 +25,16 @@ pub data Search {
 // A filter with no value gets 400, and isn't taken as left out.
 pub Search is http.Query { null_is_none = false }
 
+// The filters that were given, as in "stalled=true&lost=false", or none if there weren't any.
+pub fn Search.as_query(self) -> Text? {
+  var given = List<Text>()
+  if @longer_than_us is some(limit_us) { given.push("longer_than_us={limit_us}") }
+  if @stalled is some(is_stalled) { given.push("stalled={is_stalled}") }
+  if @lost is some(has_lost) { given.push("lost={has_lost}") }
+  if @rolled_back is some(has_any) { given.push("rolled_back={has_any}") }
+  if given.is_empty() { none } else { given.join("&") }
+}
+
 pub fn matching(owner: Owner, found: Run, search: Search) -> sql.Rows<Outcomes> {
   // An empty list would look as if there had been none.
   if search.rolled_back is not none and not found.counts_rollbacks() {

@@ -41,8 +41,10 @@ def check_largest_lossy_run(ann):
     assert len(stalled) == totals["stalls"]
     assert all(row["lost_messages"] == row["rollbacks"] == "1" for row in stalled)
     for search in ["lost=true", "rolled_back=true"]:
-        assert exported(search) == stalled, search
+        assert exported(search) == [{**row, "filter": search} for row in stalled], search
         assert listed(search) == [int(row["seed"]) for row in stalled], search
+    every_filter = "longer_than_us=-9223372036854775808&stalled=false&lost=false&rolled_back=false"
+    assert [row["filter"] for row in exported(every_filter)] == [every_filter] * totals["swaps"]
     assert listed("lost=false&rolled_back=true") == exported("lost=false&rolled_back=true") == []
 
 
