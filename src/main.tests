@@ -76,6 +76,57 @@ test "leaving takes the password" {
   })
 }
 
+const fresh_password = "one that hasn't leaked"
+
+fn change_password(client: TestClient, current: Str, wanted: Str = fresh_password) -> Reply {
+  body = json.object().put("password", current).put("new_password", wanted).finish()
+  client.post("/password", body)
+}
+
+fn post_login(path: Str, name: Str, password: Str) -> Reply {
+  anonymous().post(path, json.object().put("name", name).put("password", password).finish())
+}
+
+test "a new password ends the old one and every earlier token, and the work goes on" {
+  with_server(() => {
+    (first, second, bo) = (join("ann"), log_in("ann"), join("bo"))
+    var ann = anonymous()
+    with_runs_held(() => {
+      _ = post_run(first, add_script(first), 5000)
+      ann = as_user("ann").with_login(change_password(first, password_of("ann")))
+      expect ann.get("/runs/1").text_at("status") == "running"
+      expect first.get("/scripts").status() == 401 and second.get("/scripts").status() == 401
+    })
+
+    expect post_login("/login", "ann", password_of("ann")).status() == 401
+    again = as_user("ann").with_login(post_login("/login", "ann", fresh_password))
+    expect again.get("/scripts").text_at("items.0.name") == "clash"
+    expect_clash_totals(when_done(ann, 1), rollbacks: "260")
+    expect bo.get("/scripts").status() == 200
+  })
+}
+
+test "a change of password that's refused changes nothing" {
+  with_server(() => {
+    (first, second) = (join("ann"), log_in("ann"))
+    expect change_password(anonymous(), password_of("ann")).status() == 401
+    for wrong in [
+      change_password(first, "a wrong guess"),
+      first.post("/password", json.object().put("new_password", fresh_password).finish()),
+    ] {
+      expect wrong.status() == 403 and wrong.text_at("error") == "bad_password"
+    }
+
+    for weak in ["abc", "", "1234567", "password", "long ".repeat(1000)] {
+      expect post_login("/join", "bo", weak).status() == 400
+      expect change_password(first, password_of("ann"), weak).status() == 400
+    }
+
+    for client in [first, second, log_in("ann")] { expect client.get("/scripts").status() == 200 }
+    expect post_login("/login", "ann", fresh_password).status() == 401
+  })
+}
+
 // ## Scripts
 
 fn post_script(client: TestClient, name: Str = "clash", given: Script = clash) -> Reply {
