@@ -24,6 +24,7 @@
     So a script that leaves it out, or gives 0 for both peers, has exactly the traces that it always
     has, for every seed.
 13. A page of outcomes that says `done` was taken from all of the run's seeds.
+14. Once I've changed my password, no earlier token reaches my work, on any copy.
 
 ## Other rules
 ### The protocol

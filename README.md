@@ -77,6 +77,7 @@ as `?after=`. An export takes neither.
 |-|-|
 | `POST /join`, `POST /login` | Take `name` and `password`, and give a `token` |
 | `POST /logout`, `DELETE /me` | End the session, or take `password` and delete the account with all its work |
+| `POST /password` | Take `password` and `new_password`, and give a new `token`. Every earlier token stops working. A wrong `password` gets 403 `bad_password`, and a `new_password` that joining would refuse gets 400 |
 | `POST /scripts`, `GET /scripts` | Save a `name` and a `script`, or list the scripts |
 | `GET /scripts/:id`, `DELETE /scripts/:id` | Show a script, or delete it with its runs |
 | `GET /scripts/:id/traces/:seed` | Every event of every negotiation, for any seed |

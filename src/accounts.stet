@@ -1,5 +1,6 @@
-// Engineers' accounts: joining, logging in and out, and leaving.
+// Engineers' accounts: joining, logging in and out, changing a password, and leaving.
 import error
+import json
 import server/account
 import server/db
 import server/http { Anyone, NoLimit, Request, Response, SignedIn }
@@ -15,6 +16,7 @@ pub fn add_routes(edit router: http.Router<Text>) {
   router.with(members.slow, group => {
     group.write("POST /join", join)
     group.write("POST /login", log_in)
+    group.write("POST /password", change_password)
     group.write("DELETE /me", leave)
   })
 }
@@ -30,6 +32,15 @@ fn log_in(_: Anyone<NoLimit>, request: Request) -> Response {
 
 fn log_out(engineer: SignedIn<Text>, request: Request) -> Response {
   members.log_out(request, engineer, accounts)
+}
+
+// This ends all of their sessions, and the library adds a new one's token to the reply.
+fn change_password(engineer: SignedIn<Text>, request: Request) -> Response {
+  current = account.password_if_sent(request)
+  wanted = account.password_in(request, "new_password")
+  members.new_password(request, engineer, current, wanted, accounts, (_, member) => {
+    http.json(200, json.encode(member))
+  })
 }
 
 // This deletes all of their work, so a stolen token alone isn't enough.

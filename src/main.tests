@@ -922,7 +922,7 @@ test "no route that needs a token ignores a query parameter" {
     names = filters + ["order", "limit", "seed", "id", "Stalled", "stalled[]"]
     queries = names.map(name => "{name}=x") + filters.map(name => "{name}=") + filters + ["other"]
     routes = served_routes().filter(((_, pattern)) => not public_paths.has(pattern))
-    expect routes.size >= 14
+    expect routes.size >= 15
     for (method, pattern) in routes {
       path = fill_in_path(pattern, ["1"])[0]
       for query in queries {
@@ -1157,6 +1157,7 @@ fn set_up_engineer(name: Str) -> Customer {
   }
 
   _ = leave(join("{name}2"), "{name}2")
+  _ = change_password(join("{name}3"), password_of("{name}3"))
   Customer { people: [engineer, spare] }
 }
 
@@ -1192,6 +1193,7 @@ test "no reply to anyone else depends on what's in an engineer's script or run" 
       () => do_work(ann, "mine", clash, 3),
       () => do_work(ann, "secret", eventful(), 5),
     )
+    _ = change_password(bo, "a wrong guess")
     worlds.also_get(searches)
   })
 }
@@ -1209,6 +1211,7 @@ test "nobody else can tell that an engineer has a script or a run, but for a gap
         outsiders: [bo, anonymous()],
         () => do_work(ann, "secret", eventful(), 5),
       )
+      _ = change_password(bo, "a wrong guess")
       worlds.also_get(searches)
     },
     except: ["POST /scripts", "POST /scripts/:id/runs"],
