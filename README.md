@@ -198,6 +198,8 @@ checked, and nor is an operator's `truncate`. The database doesn't compare an ou
   is slow/older_copy.py, which is run by hand.
 - That engineers can't reach each other's scripts and runs, and that no reply depends on another's,
   apart from the gaps in ids (NOTES.md). How long a reply takes isn't tested.
+- That a new password ends the old one and every earlier token, on two copies at once, even while
+  someone else is logging in, writing or changing it too (test/passwords.py).
 - That quotas hold in a race, and that an engineer can add and delete scripts and runs, or leave,
   while their runs are being played. The compiler checks that each such write takes the engineer's
   lock (src/access.stet), and test/busy.py checks that they don't deadlock.

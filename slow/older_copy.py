@@ -12,7 +12,7 @@ import tempfile
 import time
 
 sys.path.insert(0, "test")
-from lab import Client, is_up, join, start_server, wait_until
+from lab import PASSWORD, Client, is_up, join, start_server, wait_until
 
 OLDER_COMMIT = "79c827d"
 PORT = int(os.environ.get("PORT", 8080))
@@ -50,6 +50,12 @@ def check_runs_without_minimums(ann, ann_at_older):
         assert totals_of(ann.when_done(engineer.start_run(script, 5000))) == [4356, 644, 13_907, 260]
 
 
+def check_changing_the_password(ann, ann_at_older):
+    fresh = ann.call("POST", "/password", {"password": PASSWORD, "new_password": "one that hasn't leaked"})
+    assert ann_at_older.reply_to("GET", "/runs")[0] == 401
+    assert Client(fresh["token"], OLDER_PORT).reply_to("GET", "/runs")[0] == 200
+
+
 with tempfile.TemporaryDirectory() as folder:
     subprocess.run(f"git archive {OLDER_COMMIT} | tar -x -C {folder}", shell=True, check=True)
     subprocess.run(["stet", "build"], cwd=folder, check=True)
@@ -60,7 +66,7 @@ with tempfile.TemporaryDirectory() as folder:
             wait_until(f"{program} is up", lambda: is_up(port))
 
         ann = join("ann")
-        for check in [check_runs_with_minimums, check_runs_without_minimums]:
+        for check in [check_runs_with_minimums, check_runs_without_minimums, check_changing_the_password]:
             check(ann, Client(ann.token, OLDER_PORT))
         print("passed")
     finally:
