@@ -97,7 +97,9 @@ fn export_outcomes(
 
   // A file may be renamed or cut up, so each row says what it was filtered by.
   filter = search.as_query()
-  var sheet = csv.Writer.for_people(',')
+
+  // A sheet for people would put the filter in quotes. No cell here is text that anyone typed.
+  var sheet = csv.Writer.for_programs(',')
   var columns: List<Text> = ["seed", "final_host"]
   columns += tally_columns
   if filter is not none { columns.push("filter") }
@@ -112,5 +114,8 @@ fn export_outcomes(
   }
 
   suffix = if filter is none { "" } else { "-filtered" }
-  sheets.download("run-{found.id.value}-outcomes{suffix}.csv", sheet)
+  name = "run-{found.id.value}-outcomes{suffix}.csv"
+
+  // `sheets.download` only gives a sheet for people its byte-order mark.
+  http.user_file_download(sheets.content_type, name, concat(["\u{feff}", sheet.take_text()]))
 }

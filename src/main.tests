@@ -745,6 +745,8 @@ test "a run's outcomes are exported once it's done" {
       "999999999999999|b|1|4|3|5|200|0|0",
     ]
 
+    expect ann.get("/runs/{id}/outcomes.csv").body
+      .ends_with("\r\n999999999999999,b,1,4,3,5,200,0,0\r\n")
     expect lines_of(ann.get("/runs/{id}/outcomes.csv?stalled=false")).size == 1
     expect join("bo").get("/runs/{id}/outcomes.csv").status() == 404
 
@@ -762,17 +764,18 @@ const outcome_headings =
   "seed|final_host|swaps|rejections|stalls|collisions|longest_us|lost_messages|rollbacks"
 
 test "a filtered export says so, in its name and on its rows" {
+  written_headings = "\u{feff}" + outcome_headings.replace("|", ",")
   with_server(() => {
     ann = join("ann")
     _ = when_done(ann, post_run(ann, add_script(ann), 5000).int_at("id"))
     for (query, rows, first) in [
-      ("stalled=false", 4356, "0|b|1|0|0|3|133|0|0|stalled=false"),
-      ("rolled_back=true&stalled=true", 260, "63|a|0|0|1|4|200|0|1|stalled=true&rolled_back=true"),
+      ("stalled=false", 4356, "0,b,1,0,0,3,133,0,0,stalled=false"),
+      ("rolled_back=true&stalled=true", 260, "63,a,0,0,1,4,200,0,1,stalled=true&rolled_back=true"),
     ] {
       reply = ann.get("/runs/1/outcomes.csv?{query}")
       expect file_name_of(reply) == "run-1-outcomes-filtered.csv"
-      lines = lines_of(reply)
-      expect lines.size == 1 + rows and lines[1] == first
+      expect lines_of(reply).size == 1 + rows
+      expect reply.body.starts_with("{written_headings},filter\r\n{first}\r\n")
     }
 
     expect lines_of(ann.get("/runs/1/outcomes.csv?longer_than_us=200"))
@@ -780,9 +783,7 @@ test "a filtered export says so, in its name and on its rows" {
 
     whole = ann.get("/runs/1/outcomes.csv")
     expect file_name_of(whole) == "run-1-outcomes.csv" and lines_of(whole).size == 1 + 5000
-    expect whole.body.starts_with(
-      "\u{feff}{outcome_headings.replace("|", ",")}\r\n0,b,1,0,0,3,133,0,0\r\n"
-    )
+    expect whole.body.starts_with("{written_headings}\r\n0,b,1,0,0,3,133,0,0\r\n")
   })
 }
 
@@ -1005,6 +1006,7 @@ test "an old run opens, and doesn't claim that it had no rollbacks" {
     }
 
     expect lines_of(engineer.get("/runs/1/outcomes.csv"))[1] == "0|b|1|0|0|3|133|0|"
+    expect engineer.get("/runs/1/outcomes.csv").body.ends_with("\r\n0,b,1,0,0,3,133,0,\r\n")
     expect lines_of(engineer.get("/runs.csv"))[1] == "clash|done|1|1|0|1|1|0|1|0|0|3|133|0|"
     for search in ["rolled_back=true", "rolled_back=false", "lost=true&rolled_back=true"] {
       for path in ["/runs/1/outcomes", "/runs/1/outcomes.csv", "/runs/2/outcomes"] {
