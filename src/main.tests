@@ -127,6 +127,32 @@ test "a change of password that's refused changes nothing" {
   })
 }
 
+test "a new password is refused just when joining under that name would refuse it" {
+  (name, password) = each(
+    ("annabelle", "annabelle"),
+    ("annabelle", " aNNABELLE "),
+    ("Émilie-Zoë", "e\u{301}milie-zoe\u{308}"),
+    ("straßenbahn", "STRASSENBAHN"),
+    ("Émilie-Zoë", "emilie-zoe"),
+    ("annabelle", "annabelle2"),
+    ("annabelle", "a \u{0} in the middle"),
+  )
+
+  with_server(() => {
+    joined = post_login("/join", name, password)
+    if joined.status() == 200 {
+      body = json.object().put("password", password).finish()
+      expect as_user("first").with_login(joined).call("DELETE", "/me", body).status() == 204
+    }
+
+    engineer = join(name)
+    expect change_password(engineer, password_of(name), password).status() == joined.status()
+    if joined.status() != 200 {
+      for client in [engineer, log_in(name)] { expect client.get("/scripts").status() == 200 }
+    }
+  })
+}
+
 // ## Scripts
 
 fn post_script(client: TestClient, name: Str = "clash", given: Script = clash) -> Reply {
