@@ -87,6 +87,8 @@
   gets 409. Each page is of its own moment, so if an earlier page of `?order=longest` said `running`,
   later seeds may belong before its `next`. Search again from the start.
 - Someone else's script or run gets 404.
+- A password has at least 8 characters, and can't be a common one or the engineer's name. A new one may
+  be the same as the old, which just ends every earlier token. Leaving out `password` is a wrong one.
 - A bad token gets 401 whatever the query. Of several unknown query parameters, the first is named.
   An empty `?after=` isn't a filter, and asks for the first page.
 - A request that's sent again with the same `idempotency-key` header makes no second script or run.

@@ -1,6 +1,6 @@
 // Engineers' accounts: joining, logging in and out, changing a password, and leaving.
 import error
-import json
+import unicode
 import server/account
 import server/db
 import server/http { Anyone, NoLimit, Request, Response, SignedIn }
@@ -38,9 +38,27 @@ fn log_out(engineer: SignedIn<Text>, request: Request) -> Response {
 fn change_password(engineer: SignedIn<Text>, request: Request) -> Response {
   current = account.password_if_sent(request)
   wanted = account.password_in(request, "new_password")
+  wanted_key = new_password_as_name(request)
   members.new_password(request, engineer, current, wanted, accounts, (_, member) => {
-    http.json(200, json.encode(member))
+    // Joining has this rule, but `new_password` doesn't. Failing here undoes the change.
+    if wanted_key == unicode.name_key(member.name) {
+      fail error.bad_request(
+        "the password can't be the name that you sign in with",
+        code: "bad_password",
+      )
+    }
+
+    member.to_response()
   })
+}
+
+// It's none if the password has a NUL, which `text_in` refuses and no name has.
+fn new_password_as_name(request: Request) -> Text? {
+  typed = account.text_in(request, "new_password") catch error.Error { status: 400, .. } {
+    return none
+  }
+
+  unicode.name_key(typed)
 }
 
 // This deletes all of their work, so a stolen token alone isn't enough.
