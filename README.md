@@ -69,9 +69,9 @@ timeout drops it first. If it has ask jitter, its first `asked` in each negotiat
 A seed draws the same back-off delays with and without these fields, so you can compare the two.
 
 ## Routes
-All but the first row need the token. Those answer 400 to a query parameter that they don't take, or a
-filter with no value, and name it. A list takes `?limit=`, and gives `items` and a `next` to send back
-as `?after=`. An export takes neither.
+All but the first row need the token. A route that needs it answers 400, naming the query parameter, to
+one that it doesn't take or a filter with no value. A list takes `?limit=`, and gives `items` and a
+`next` to send back as `?after=`. An export takes neither.
 
 | Route | What it does |
 |-|-|
@@ -102,7 +102,10 @@ Still, stop older copies soon, because of what they can get wrong:
 - One from before `min_backoff_us` shows a script without it, and plays its traces as if it were 0, so
   those can contradict the run's outcomes. It refuses a new script that has the field, and can't be
   started again. One from before jitter and loss does the same with those.
-- Outcomes that it saved before this build first started stay as they are. If it was serving while a
+- Any older copy ignores a mistyped query parameter, gives pages of outcomes without the run's progress,
+  exports a filtered file as if it were whole, and has no `POST /password`. It does refuse the tokens
+  that a change of password has ended.
+- Outcomes that one saved before this build first started stay as they are. If it was serving while a
   script with a minimum was run, run that script again.
 
 ## What's proved, and what's tested
