@@ -95,8 +95,9 @@ and has a last column, `filter`, which holds the filters on every row, as in
 ## Upgrading
 Once this build has started on a database, an older copy that's still serving can't save an outcome
 for a script that has a `min_backoff_us` above 0, and answers 400 if it's asked to run one. Such a run
-stays `running` until an up-to-date copy finishes it, as does any run that one has started or played.
-If an older copy has been failing a run that was already under way, the next try can be 10 minutes off.
+stays `running` until an up-to-date copy finishes it. If it was under way at the upgrade, the older
+copy's failed tries can put that off by up to 10 minutes. Older copies also leave alone any run that an
+up-to-date copy has started or played, so keep one of those serving.
 
 Still, stop older copies soon, because of what they can get wrong:
 - One from before `min_backoff_us` shows a script without it, and plays its traces as if it were 0, so

@@ -149,8 +149,10 @@ pub const adds_up_with_losses: db.Step = db.step(
 // A build skips any of a script's fields that it doesn't know, and so would play another script. To
 // add a run or outcomes, a transaction has to show the script as its build read it, with all that's
 // saved (`batches.declare_script`). A build from before this rule shows nothing, and may not know
-// of `min_backoff_us`, so it's taken to have read 0 for those. A db_rules rule can't read a
-// setting.
+// of `min_backoff_us`, so it's taken to have read 0 for those. If such a build may still be serving
+// when a script gains another field, replace this to cover that too.
+//
+// It's a plain trigger because a db_rules rule can't read a setting.
 pub const knows_its_script: db.Step = db.step(
   "run_knows_its_script",
   """
