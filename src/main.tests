@@ -17,7 +17,7 @@ import server/test_db
 import server/two_worlds
 import ./helpers { clash }
 import ./negotiation { Negotiation }
-import ./outcomes { Outcome }
+import ./outcomes { Outcome, Tally }
 import ./script { Backoff, Loss, PeerScript, Script, Side }
 import ./traces
 
@@ -30,16 +30,17 @@ fn with_server(scene: fn()) { test_db.run(main, database.Migrations.steps, scene
 
 fn password_of(name: Str) -> Text { "{name} has a long password" }
 
-fn login_of(name: Str) -> Text {
-  json.object().put("name", name).put("password", password_of(name)).finish()
+// `path` is /join or /login, which take the same body.
+fn post_login(path: Str, name: Str, password: Str) -> Reply {
+  anonymous().post(path, json.object().put("name", name).put("password", password).finish())
 }
 
 fn join(name: Str) -> TestClient {
-  as_user(name).with_login(anonymous().post("/join", login_of(name)))
+  as_user(name).with_login(post_login("/join", name, password_of(name)))
 }
 
 fn log_in(name: Str) -> TestClient {
-  as_user(name).with_login(anonymous().post("/login", login_of(name)))
+  as_user(name).with_login(post_login("/login", name, password_of(name)))
 }
 
 fn leave(client: TestClient, name: Str) -> Reply {
@@ -50,15 +51,15 @@ fn leave(client: TestClient, name: Str) -> Reply {
 
 test "a name can only join once" {
   with_server(() => {
-    expect anonymous().post("/join", login_of("ann")).text_at("name") == "ann"
-    expect anonymous().post("/join", login_of("ann")).status() == 409
+    expect post_login("/join", "ann", password_of("ann")).text_at("name") == "ann"
+    expect post_login("/join", "ann", password_of("ann")).status() == 409
   })
 }
 
 test "logging in takes the password, and logging out ends just that session" {
   with_server(() => {
     (first, second) = (join("ann"), log_in("ann"))
-    expect anonymous().post("/login", `{"name":"ann","password":"a wrong guess"}`).status() == 401
+    expect post_login("/login", "ann", "a wrong guess").status() == 401
     expect first.post("/logout", "").status() == 204
     expect first.post("/logout", "").status() == 401
     expect second.post("/logout", "").status() == 204
@@ -72,7 +73,7 @@ test "leaving takes the password" {
     expect ann.delete("/me").status() == 403
     expect leave(ann, "ann").status() == 204
     expect ann.get("/scripts").status() == 401
-    expect anonymous().post("/login", login_of("ann")).status() == 401
+    expect post_login("/login", "ann", password_of("ann")).status() == 401
   })
 }
 
@@ -81,10 +82,6 @@ const fresh_password = "one that hasn't leaked"
 fn change_password(client: TestClient, current: Str, wanted: Str = fresh_password) -> Reply {
   body = json.object().put("password", current).put("new_password", wanted).finish()
   client.post("/password", body)
-}
-
-fn post_login(path: Str, name: Str, password: Str) -> Reply {
-  anonymous().post(path, json.object().put("name", name).put("password", password).finish())
 }
 
 test "a new password ends the old one and every earlier token, and the work goes on" {
@@ -101,7 +98,7 @@ test "a new password ends the old one and every earlier token, and the work goes
     expect post_login("/login", "ann", password_of("ann")).status() == 401
     again = as_user("ann").with_login(post_login("/login", "ann", fresh_password))
     expect again.get("/scripts").text_at("items.0.name") == "clash"
-    expect_clash_totals(when_done(ann, 1), rollbacks: "260")
+    expect_totals(when_done(ann, 1), clash_totals)
     expect bo.get("/scripts").status() == 200
   })
 }
@@ -300,12 +297,12 @@ test "of two scripts that are sent at once, only one takes the last place in the
   with_server(() => {
     ann = join("ann")
     _ = add_script(ann)
-    with db.Pool = db.new_pool(), db.Db = test_db.of_scene() {
-      _ = db.execute("""
+    run_sql([
+      """
         insert into script (member_id, name, script)
         select member_id, name, script from script, generate_series(1, 998)
-        """)
-    }
+        """,
+    ])
 
     expect tasks.map_index(2, _ => post_script(ann).status()).sorted() == [201, 409]
     expect post_script(join("bo")).status() == 201
@@ -354,8 +351,18 @@ fn when_done(client: TestClient, run_id: Int) -> Reply {
   client.get("/runs/{run_id}")
 }
 
+// Starts a run, and returns it once it's done.
+fn play_run(
+  client: TestClient,
+  script_id: Int,
+  seed_count: Int,
+  first_seed: Int = 0,
+) -> ignorable Reply {
+  when_done(client, post_run(client, script_id, seed_count, first_seed).int_at("id"))
+}
+
 // Adds up the traces of `clash` without the server's help.
-fn expect_totals(run: Reply, first_seed: Int, seed_count: Int) {
+fn expect_totals_of_traces(run: Reply, first_seed: Int, seed_count: Int) {
   var all = List<Negotiation>()
   for seed in first_seed..first_seed + seed_count {
     all.append(traces.play(clash, seed).negotiations)
@@ -376,7 +383,7 @@ test "a run plays each of its seeds in the background" {
     ann = join("ann")
     started = post_run(ann, add_script(ann), seed_count, first_seed: 40)
     expect started.status() == 202 and started.text_at("status") == "running"
-    expect_totals(when_done(ann, started.int_at("id")), 40, seed_count)
+    expect_totals_of_traces(when_done(ann, started.int_at("id")), 40, seed_count)
   })
 }
 
@@ -386,7 +393,7 @@ test "a run counts its lost messages and rollbacks" {
     given.b.asks_at_us = []
     given.a.loss_per_million.confirm = 1_000_000
     ann = join("ann")
-    run = when_done(ann, post_run(ann, add_script(ann, "lossy", given), 100).int_at("id"))
+    run = play_run(ann, add_script(ann, "lossy", given), 100)
     for count in ["stalls", "lost_messages", "rollbacks"] { expect run.int_at(count) == 100 }
   })
 }
@@ -397,16 +404,35 @@ const slow_clash = Script {
   b: PeerScript { ..clash.b, min_backoff_us: 12 },
 }
 
-fn expect_slow_clash_totals(run: Reply) {
-  expect run.int_at("swaps") == 3870 and run.int_at("stalls") == 1130
-  expect run.int_at("collisions") == 16_132 and run.int_at("rollbacks") == 464
+// What seeds 0 to 4,999 of each script come to.
+const clash_totals = Tally {
+  swaps: 4356,
+  stalls: 644,
+  collisions: 13_907,
+  longest_us: 200,
+  rollbacks: 260,
+}
+
+const slow_clash_totals = Tally {
+  swaps: 3870,
+  stalls: 1130,
+  collisions: 16_132,
+  longest_us: 200,
+  rollbacks: 464,
+}
+
+fn expect_totals(run: Reply, wanted: Tally) {
+  expect run.int_at("swaps") == wanted.swaps and run.int_at("rejections") == wanted.rejections
+  expect run.int_at("stalls") == wanted.stalls and run.int_at("collisions") == wanted.collisions
+  expect run.int_at("longest_us") == wanted.longest_us
+  expect run.int_at("lost_messages") == wanted.lost_messages
+  expect run.json_at("rollbacks") == json.encode(wanted.rollbacks)
 }
 
 test "a run keeps to its script's shortest back-offs" {
   with_server(() => {
     ann = join("ann")
-    started = post_run(ann, add_script(ann, "slow", slow_clash), 5000)
-    expect_slow_clash_totals(when_done(ann, started.int_at("id")))
+    expect_totals(play_run(ann, add_script(ann, "slow", slow_clash), 5000), slow_clash_totals)
   })
 }
 
@@ -417,8 +443,7 @@ test "a run's seeds have to be seeds" {
     expect post_run(ann, id, 0).status() == 400 and post_run(ann, id, 100_001).status() == 400
     expect post_run(ann, id, 1, first_seed: -1).status() == 400
     expect post_run(ann, id, 2, first_seed: 999_999_999_999_999).status() == 400
-    last = post_run(ann, id, 1, first_seed: 999_999_999_999_999)
-    expect when_done(ann, last.int_at("id")).int_at("seeds_done") == 1
+    expect play_run(ann, id, 1, first_seed: 999_999_999_999_999).int_at("seeds_done") == 1
   })
 }
 
@@ -433,11 +458,7 @@ test "whatever fails, a retried request makes one run, which counts each seed on
       wait(1s)
     })
 
-    expect_totals(
-      when_done(ann, post_run(retrying, script_id, seed_count).int_at("id")),
-      0,
-      seed_count,
-    )
+    expect_totals_of_traces(play_run(retrying, script_id, seed_count), 0, seed_count)
     expect test_db.rows("select count(*) from outcome") == [[some("{seed_count}")]]
   })
 }
@@ -482,13 +503,13 @@ test "of two runs that are started at once, only one takes the last of either qu
   with_server(() => {
     ann = join("ann")
     id = add_script(ann)
-    first = when_done(ann, post_run(ann, id, 1).int_at("id")).int_at("id")
-    with db.Pool = db.new_pool(), db.Db = test_db.of_scene() {
-      _ = db.execute("""
+    first = play_run(ann, id, 1).int_at("id")
+    run_sql([
+      """
         insert into run (member_id, script_id, first_seed, seed_count)
         select member_id, script_id, 0, {seeds_each} from run, generate_series(1, {copies})
-        """)
-    }
+        """,
+    ])
 
     expect tasks.map_index(2, _ => post_run(ann, id, 1).status()).sorted() == [202, 409]
     expect ann.delete("/runs/{first}").status() == 204
@@ -504,23 +525,30 @@ test "runs that are played at the same time each get their own totals" {
       4,
       i => post_run(engineers[i % 2], script_ids[i % 2], 600, first_seed: 100 * i).int_at("id"),
     )
-    for i, id in run_ids { expect_totals(when_done(engineers[i % 2], id), 100 * i, 600) }
+    for i, id in run_ids {
+      expect_totals_of_traces(when_done(engineers[i % 2], id), 100 * i, 600)
+    }
   })
 }
 
 // ## Rules that the database keeps
 // These write to the tables directly, as a route or a job with a bug would.
 
-// Sends the statements in one transaction, and returns the name of any rule that refuses it.
-fn broken_rule(statements: [Sql]) -> Text? {
+// Sends the statements to the scene's database in one transaction, without the server's help.
+fn run_sql(statements: [Sql]) {
   with db.Pool = db.new_pool(), db.Db = test_db.of_scene() {
     db.transaction(tx => {
       for statement in statements { tx.execute(db.unchecked(statement)) }
-    }) catch error.Error(e) {
-      if e.cause is :constraint(name) | :duplicate(name) { return "{name}" }
-      reason = "{e.reason}"
-      return reason.strip_prefix("it broke the rule ") else fail e
-    }
+    })
+  }
+}
+
+// Returns the name of the rule that refuses the statements, or none if they're committed.
+fn broken_rule(statements: [Sql]) -> Text? {
+  run_sql(statements) catch error.Error(e) {
+    if e.cause is :constraint(name) | :duplicate(name) { return "{name}" }
+    reason = "{e.reason}"
+    return reason.strip_prefix("it broke the rule ") else fail e
   }
 
   none
@@ -531,7 +559,7 @@ fn with_half_played_run(scene: fn()) {
   with_server(() => {
     ann = join("ann")
     _ = (add_script(ann), add_script(ann))
-    expect broken_rule([
+    run_sql([
       """
         insert into run (member_id, script_id, first_seed, seed_count)
         select member_id, id, 10, 10 from script where id = 1
@@ -544,7 +572,7 @@ fn with_half_played_run(scene: fn()) {
         update run set seeds_done = 2, stalled_seeds = 1, swaps = 1, rejections = 1, stalls = 2,
           collisions = 5, longest_us = 90, lost_messages = 6, rollbacks = 2
         """,
-    ]) is none
+    ])
 
     scene()
   })
@@ -649,8 +677,8 @@ test "each listed outcome is the one in its seed's trace" {
   with_server(() => {
     ann = join("ann")
     script_id = add_script(ann)
-    _ = when_done(ann, post_run(ann, script_id, 5).int_at("id"))
-    run_id = when_done(ann, post_run(ann, script_id, 30, first_seed: 3).int_at("id")).int_at("id")
+    play_run(ann, script_id, 5)
+    run_id = play_run(ann, script_id, 30, first_seed: 3).int_at("id")
     listed = all_outcomes(ann, run_id)
     expect listed.map(outcome => outcome.seed) == List.filled_by(30, i => 3 + i)
     for outcome in listed {
@@ -663,7 +691,7 @@ test "each listed outcome is the one in its seed's trace" {
 test "a search finds the seeds that stalled or ran long" {
   with_server(() => {
     ann = join("ann")
-    id = when_done(ann, post_run(ann, add_script(ann), 60).int_at("id")).int_at("id")
+    id = play_run(ann, add_script(ann), 60).int_at("id")
     all = all_outcomes(ann, id)
     stalled = all.filter(outcome => outcome.tally.value.stalls > 0)
     expect not stalled.is_empty() and all_outcomes(ann, id, "stalled=true") == stalled
@@ -684,8 +712,7 @@ test "a seed has to match every filter, in the list and in its export" {
     var given = clash
     given.a.loss_per_million = Loss { request: 100_000, accept: 300_000, confirm: 300_000 }
     ann = join("ann")
-    id = when_done(ann, post_run(ann, add_script(ann, "lossy", given), 80).int_at("id"))
-      .int_at("id")
+    id = play_run(ann, add_script(ann, "lossy", given), 80).int_at("id")
     all = all_outcomes(ann, id)
     for has_lost in [true, false] {
       of_loss = all.filter(outcome => (outcome.tally.value.lost_messages > 0) == has_lost)
@@ -717,9 +744,9 @@ fn expect_found(client: TestClient, run_id: Int, search: Str, wanted: [Outcome])
 
 // Has the database refuse any batch past a run's first, for as long as `steps` takes.
 fn with_runs_held(steps: fn()) {
-  expect broken_rule(["alter table run add constraint held check (seeds_done <= 500)"]) is none
+  run_sql(["alter table run add constraint held check (seeds_done <= 500)"])
   steps()
-  expect broken_rule(["alter table run drop constraint held"]) is none
+  run_sql(["alter table run drop constraint held"])
 }
 
 fn expect_progress(page: Reply, items: Int, status: Str, seeds_done: Int) {
@@ -762,9 +789,8 @@ fn eventful() -> Script {
 test "a run's outcomes are exported once it's done" {
   with_server(() => {
     ann = join("ann")
-    id = post_run(ann, add_script(ann, "busy", eventful()), 2, first_seed: 999_999_999_999_998)
+    id = play_run(ann, add_script(ann, "busy", eventful()), 2, first_seed: 999_999_999_999_998)
       .int_at("id")
-    _ = when_done(ann, id)
     expect lines_of(ann.get("/runs/{id}/outcomes.csv")) == [
       "seed|final_host|swaps|rejections|stalls|collisions|longest_us|lost_messages|rollbacks",
       "999999999999998|b|1|4|3|5|200|0|0",
@@ -793,7 +819,7 @@ test "a filtered export says so, in its name and on its rows" {
   written_headings = "\u{feff}" + outcome_headings.replace("|", ",")
   with_server(() => {
     ann = join("ann")
-    _ = when_done(ann, post_run(ann, add_script(ann), 5000).int_at("id"))
+    play_run(ann, add_script(ann), 5000)
     for (query, rows, first) in [
       ("stalled=false", 4356, "0,b,1,0,0,3,133,0,0,stalled=false"),
       ("rolled_back=true&stalled=true", 260, "63,a,0,0,1,4,200,0,1,stalled=true&rolled_back=true"),
@@ -835,7 +861,7 @@ test "whatever its filters, each row of an export is the whole run's, followed b
     var given = clash
     given.a.loss_per_million = Loss { request: 100_000, accept: 300_000, confirm: 300_000 }
     ann = join("ann")
-    _ = when_done(ann, post_run(ann, add_script(ann, "lossy", given), 80).int_at("id"))
+    play_run(ann, add_script(ann, "lossy", given), 80)
     whole = lines_of(ann.get("/runs/1/outcomes.csv"))
     for set in filter_sets()[1..] {
       query = set.reversed().map(((sent, _)) => sent).join("&")
@@ -855,7 +881,7 @@ test "both exports end with lost messages and then rollbacks" {
     given.a.loss_per_million.confirm = 1_000_000
     given.b.loss_per_million.request = 1_000_000
     ann = join("ann")
-    _ = when_done(ann, post_run(ann, add_script(ann, "lossy", given), 2).int_at("id"))
+    play_run(ann, add_script(ann, "lossy", given), 2)
     expect lines_of(ann.get("/runs/1/outcomes.csv"))[1] == "0|a|0|0|3|0|200|3|1"
     expect lines_of(ann.get("/runs.csv"))[1] == "lossy|done|1|1|0|2|2|2|0|0|6|0|200|6|2"
   })
@@ -865,10 +891,7 @@ test "the runs are exported with their totals, and a script's name can't run as 
   with_server(() => {
     ann = join("ann")
     _ = add_script(ann)
-    _ = when_done(
-      ann,
-      post_run(ann, add_script(ann, `=SUM(1,"2")`, eventful()), 10, first_seed: 7).int_at("id"),
-    )
+    play_run(ann, add_script(ann, `=SUM(1,"2")`, eventful()), 10, first_seed: 7)
     expect lines_of(ann.get("/runs.csv")) == [
       "script_name|status|script_id|run_id|first_seed|seed_count|seeds_done|stalled_seeds|swaps|rejections|stalls|collisions|longest_us|lost_messages|rollbacks",
       `'=SUM(1,"2")|done|2|1|7|10|10|10|10|40|30|50|200|0|0`,
@@ -883,9 +906,7 @@ test "the runs are exported by script" {
     ann = join("ann")
     (one, other, bos) = (add_script(ann), add_script(ann), add_script(join("bo")))
     _ = post_run(log_in("bo"), bos, 1)
-    for script_id in [one, one, other] {
-      _ = when_done(ann, post_run(ann, script_id, 1).int_at("id"))
-    }
+    for script_id in [one, one, other] { play_run(ann, script_id, 1) }
 
     all = lines_of(ann.get("/runs.csv"))
     expect all.size == 1 + 3
@@ -906,7 +927,7 @@ fn expect_refused(reply: Reply, parameter: Str) {
 test "a mistyped or empty filter is refused by name, in the list of outcomes and in its export" {
   with_server(() => {
     ann = join("ann")
-    _ = when_done(ann, post_run(ann, add_script(ann), 5000).int_at("id"))
+    play_run(ann, add_script(ann), 5000)
     for path in ["/runs/1/outcomes", "/runs/1/outcomes.csv"] {
       for query in ["staled=true", "longer_than=150", "stalled", "longer_than_us="] {
         expect_refused(ann.get("{path}?{query}"), query.cut('=').0)
@@ -944,7 +965,7 @@ const filters: List<Text> = ["longer_than_us", "stalled", "lost", "rolled_back",
 test "no route that needs a token ignores a query parameter" {
   with_server(() => {
     ann = join("ann")
-    _ = when_done(ann, post_run(ann, add_script(ann), 1).int_at("id"))
+    play_run(ann, add_script(ann), 1)
     before = (ann.get("/scripts").body, ann.get("/runs").body)
     names = filters + ["order", "limit", "seed", "id", "Stalled", "stalled[]"]
     queries = names.map(name => "{name}=x") + filters.map(name => "{name}=") + filters + ["other"]
@@ -988,11 +1009,8 @@ const old_work: Sql = """
 // Only the server can hash a password, so the old account takes one from a new account.
 fn log_in_as_old() -> TestClient {
   _ = join("new")
-  expect broken_rule([
-    "update st_member set stamp = (select stamp from st_member where name = 'new')",
-  ]) is none
-  login = json.object().put("name", "old").put("password", password_of("new")).finish()
-  as_user("old").with_login(anonymous().post("/login", login))
+  run_sql(["update st_member set stamp = (select stamp from st_member where name = 'new')"])
+  as_user("old").with_login(post_login("/login", "old", password_of("new")))
 }
 
 // The server migrates the old rows as it starts. The scene gets their engineer.
@@ -1014,12 +1032,6 @@ fn queue_old_run(run_id: Int) {
   with db.Pool = db.new_pool(), db.Db = test_db.of_scene() {
     db.transaction(tx => OldQueue {}.add(edit tx, test_db.owner("old"), OldJob { run_id }))
   }
-}
-
-fn expect_clash_totals(run: Reply, rollbacks: Str) {
-  expect run.int_at("swaps") == 4356 and run.int_at("stalls") == 644
-  expect run.int_at("collisions") == 13_907 and run.int_at("lost_messages") == 0
-  expect run.json_at("rollbacks") == rollbacks
 }
 
 test "an old run opens, and doesn't claim that it had no rollbacks" {
@@ -1048,13 +1060,13 @@ test "an old run opens, and doesn't claim that it had no rollbacks" {
 test "an old run finishes without counting rollbacks, and a new run of its script counts them" {
   with_old_work(engineer => {
     queue_old_run(2)
-    expect_clash_totals(when_done(engineer, 2), rollbacks: "null")
+    expect_totals(when_done(engineer, 2), Tally { ..clash_totals, rollbacks: none })
     lines = lines_of(engineer.get("/runs/2/outcomes.csv?lost=false"))
     expect lines.size == 1 + 5000 and lines[1..].all(line => line.ends_with("|0||lost=false"))
 
-    id = post_run(engineer, 1, 5000).int_at("id")
-    expect_clash_totals(when_done(engineer, id), rollbacks: "260")
-    expect all_outcomes(engineer, id, "stalled=true&rolled_back=false").size == 384
+    again = play_run(engineer, 1, 5000)
+    expect_totals(again, clash_totals)
+    expect all_outcomes(engineer, again.int_at("id"), "stalled=true&rolled_back=false").size == 384
   })
 }
 
@@ -1095,8 +1107,7 @@ test "an old script shows shortest back-offs of 0, and has the totals that it ha
       expect saved.int_at("script.{side.name}.min_backoff_us") == 0
     }
 
-    run = when_done(engineer, post_run(engineer, 1, 5000).int_at("id"))
-    expect_clash_totals(run, rollbacks: "260")
+    expect_totals(play_run(engineer, 1, 5000), clash_totals)
   })
 }
 
@@ -1130,7 +1141,7 @@ test "a run with shortest back-offs waits for a copy that knows of them" {
     expect waiting.text_at("status") == "running" and waiting.int_at("seeds_done") == 0
 
     queue_old_run(1)
-    expect_slow_clash_totals(when_done(engineer, 1))
+    expect_totals(when_done(engineer, 1), slow_clash_totals)
   })
 }
 
@@ -1174,10 +1185,7 @@ fn set_up_engineer(name: Str) -> Customer {
   // An outcome has no text, so only its seed can show whose it is.
   first_seed = 123_456_789 * Int(name.bytes[0])
   for _ in 0..2 {
-    _ = when_done(
-      engineer,
-      post_run(engineer, add_script(engineer, name), 3, first_seed).int_at("id"),
-    )
+    play_run(engineer, add_script(engineer, name), 3, first_seed)
   }
 
   for list in ["/scripts", "/runs"] {
@@ -1197,11 +1205,9 @@ test "each route keeps engineers apart" {
   ])
 }
 
-// Saves a script and plays it to the end.
+// Saves a script and plays it. Runs of different sizes also start from different seeds.
 fn do_work(engineer: TestClient, name: Str, given: Script, seed_count: Int) -> Reply {
-  started =
-    post_run(engineer, add_script(engineer, name, given), seed_count, first_seed: seed_count)
-  when_done(engineer, started.int_at("id"))
+  play_run(engineer, add_script(engineer, name, given), seed_count, first_seed: seed_count)
 }
 
 const searches: List<Text> = [
