@@ -80,10 +80,7 @@ pub Migrations is db.Schema {
     // Rows from before these keep a null for the rollbacks that they never counted. An older build
     // would play a script without its jitter and loss, so it must not start. One that's still
     // serving can't save a new run's batch, because the rule is in place before the default is.
-    db.step(
-      "add_outcome_losses",
-      "alter table outcome add lost_messages integer not null default 0, add rollbacks integer",
-    ),
+    add_outcome_losses,
     db.step(
       "add_run_losses",
       "alter table run add lost_messages bigint not null default 0, add rollbacks bigint",
@@ -91,12 +88,19 @@ pub Migrations is db.Schema {
     run_rules.adds_up_with_losses,
     db.step("count_rollbacks", "alter table run alter rollbacks set default 0").block_rollback(),
     run_rules.starts_counting,
+    min_backoff,
 
-    // No table changes, but an older build would play a script without its shortest back-offs, and
-    // save outcomes that its traces don't show. So it must not start.
-    db.step("min_backoff", "select 1 as min_backoff").block_rollback(),
-
-    // This stops one that's already serving from saving them.
+    // This stops an older build that's already serving from saving such outcomes.
     run_rules.knows_its_script,
   ]
 }
+
+// These two have names so that a test can start from the database as it was before them.
+pub const add_outcome_losses: db.Step = db.step(
+  "add_outcome_losses",
+  "alter table outcome add lost_messages integer not null default 0, add rollbacks integer",
+)
+
+// No table changes, but an older build would play a script without its shortest back-offs, and
+// save outcomes that its traces don't show. So it must not start.
+pub const min_backoff: db.Step = db.step("min_backoff", "select 1 as min_backoff").block_rollback()

@@ -18,6 +18,7 @@ import server/two_worlds
 import ./helpers { clash }
 import ./negotiation { Negotiation }
 import ./outcomes { Outcome, Tally }
+import ./run_rules
 import ./script { Backoff, Loss, PeerScript, Script, Side }
 import ./traces
 
@@ -989,35 +990,50 @@ test "no route that needs a token ignores a query parameter" {
 
 // ## Work that was saved before jitter and loss
 
-const steps_before_losses = 14
+// Starts the server on a database that has had only the migrations before `next_step`, so it has to
+// run the rest. There, the engineer "old" has `saved` as script 1, and whatever `work` inserts. The
+// scene gets that engineer.
+fn with_older_database(next_step: db.Step, saved: Str, work: [Sql], scene: fn(TestClient)) {
+  steps = database.Migrations.steps
+  done = steps.find_where(step => step.statement() == next_step.statement())
+    else panic("it isn't a migration")
+  var inserts: List<Sql> = [
+    "insert into st_member (id, name, login_name, stamp) values ('old', 'old', 'old', '')",
+    "insert into script (member_id, name, script) values ('old', 'clash', {saved})",
+  ]
 
-// `clash`, as it was saved then. Run 1 is done, and run 2 has played one of its 5,000 seeds.
-const old_work: Sql = """
-  insert into st_member (id, name, login_name, stamp) values ('old', 'old', 'old', '');
-  insert into script (member_id, name, script) values ('old', 'clash', '\{"first_host": "a",
+  inserts.extend(work)
+  test_db.run(main, steps[..done], inserts: inserts, () => {
+    // Only the server can hash a password, so the old account takes one from a new account.
+    _ = join("new")
+    run_sql(["update st_member set stamp = (select stamp from st_member where name = 'new')"])
+    scene(as_user("old").with_login(post_login("/login", "old", password_of("new"))))
+  })
+}
+
+const clash_before_losses = """
+  \{"first_host": "a",
     "a": \{"answers": ["accept"], "asks_at_us": [0], "timeout_us": 200, "link_delay_us": 10,
       "answer_delay_us": 0},
     "b": \{"answers": ["accept"], "asks_at_us": [0], "timeout_us": 200, "link_delay_us": 20,
       "answer_delay_us": 0},
-    "backoff": \{"max_retries": 16, "max_window_us": 256, "first_window_us": 16}}');
-  insert into run (member_id, script_id, first_seed, seed_count)
-  values ('old', 1, 0, 1), ('old', 1, 0, 5000);
-  with added as (insert into outcome select id, 0, 'b', 1, 0, 0, 3, 133 from run)
-  update run set seeds_done = 1, swaps = 1, collisions = 3, longest_us = 133
+    "backoff": \{"max_retries": 16, "max_window_us": 256, "first_window_us": 16}}
   """
 
-// Only the server can hash a password, so the old account takes one from a new account.
-fn log_in_as_old() -> TestClient {
-  _ = join("new")
-  run_sql(["update st_member set stamp = (select stamp from st_member where name = 'new')"])
-  as_user("old").with_login(post_login("/login", "old", password_of("new")))
-}
+// Run 1 is done, and run 2 has played one of its 5,000 seeds.
+fn with_runs_before_losses(scene: fn(TestClient)) {
+  work: List<Sql> = [
+    """
+      insert into run (member_id, script_id, first_seed, seed_count)
+      values ('old', 1, 0, 1), ('old', 1, 0, 5000)
+      """,
+    """
+      with added as (insert into outcome select id, 0, 'b', 1, 0, 0, 3, 133 from run)
+      update run set seeds_done = 1, swaps = 1, collisions = 3, longest_us = 133
+      """,
+  ]
 
-// The server migrates the old rows as it starts. The scene gets their engineer.
-fn with_old_work(scene: fn(TestClient)) {
-  test_db.run(main, database.Migrations.steps[..steps_before_losses], inserts: [old_work], () => {
-    scene(log_in_as_old())
-  })
+  with_older_database(database.add_outcome_losses, clash_before_losses, work, scene)
 }
 
 data OldJob is Json { run_id: Int }
@@ -1035,7 +1051,7 @@ fn queue_old_run(run_id: Int) {
 }
 
 test "an old run opens, and doesn't claim that it had no rollbacks" {
-  with_old_work(engineer => {
+  with_runs_before_losses(engineer => {
     expect json.decode<Script>(engineer.get("/scripts/1").json_at("script")) == clash
     expect engineer.get("/scripts/1").int_at("script.a.loss_per_million.confirm") == 0
     for (path, at) in [("/runs/1", ""), ("/runs", "items.0."), ("/runs/1/outcomes", "items.0.")] {
@@ -1058,7 +1074,7 @@ test "an old run opens, and doesn't claim that it had no rollbacks" {
 }
 
 test "an old run finishes without counting rollbacks, and a new run of its script counts them" {
-  with_old_work(engineer => {
+  with_runs_before_losses(engineer => {
     queue_old_run(2)
     expect_totals(when_done(engineer, 2), Tally { ..clash_totals, rollbacks: none })
     lines = lines_of(engineer.get("/runs/2/outcomes.csv?lost=false"))
@@ -1071,7 +1087,7 @@ test "an old run finishes without counting rollbacks, and a new run of its scrip
 }
 
 test "the database refuses a count of rollbacks for an old run" {
-  with_old_work(_ => {
+  with_runs_before_losses(_ => {
     count: Sql = "update run set seeds_done = 2, swaps = 2, collisions = 5 where id = 2"
     expect broken_rule(["update run set rollbacks = 0"]) == "run_adds_up"
     expect broken_rule(["insert into outcome values (2, 1, 'b', 1, 0, 0, 2, 90, 0, 0)", count])
@@ -1083,25 +1099,19 @@ test "the database refuses a count of rollbacks for an old run" {
 
 // ## Work that was saved before shortest back-offs
 
-const steps_before_minimums = 19
-
-// `clash`, as it was saved then.
-const script_without_minimums: Sql = """
-  insert into st_member (id, name, login_name, stamp) values ('old', 'old', 'old', '');
-  insert into script (member_id, name, script) values ('old', 'clash', '\{"first_host": "a",
+const clash_before_minimums = """
+  \{"first_host": "a",
     "a": \{"answers": ["accept"], "asks_at_us": [0], "timeout_us": 200, "link_delay_us": 10,
       "answer_delay_us": 0, "ask_jitter_us": 0, "link_jitter_us": 0,
       "loss_per_million": \{"request": 0, "accept": 0, "reject": 0, "confirm": 0}},
     "b": \{"answers": ["accept"], "asks_at_us": [0], "timeout_us": 200, "link_delay_us": 20,
       "answer_delay_us": 0, "ask_jitter_us": 0, "link_jitter_us": 0,
       "loss_per_million": \{"request": 0, "accept": 0, "reject": 0, "confirm": 0}},
-    "backoff": \{"max_retries": 16, "max_window_us": 256, "first_window_us": 16}}')
+    "backoff": \{"max_retries": 16, "max_window_us": 256, "first_window_us": 16}}
   """
 
 test "an old script shows shortest back-offs of 0, and has the totals that it had" {
-  steps = database.Migrations.steps[..steps_before_minimums]
-  test_db.run(main, steps, inserts: [script_without_minimums], () => {
-    engineer = log_in_as_old()
+  with_older_database(database.min_backoff, clash_before_minimums, [], engineer => {
     saved = engineer.get("/scripts/1")
     for side in Side.all {
       expect saved.int_at("script.{side.name}.min_backoff_us") == 0
@@ -1114,18 +1124,11 @@ test "an old script shows shortest back-offs of 0, and has the totals that it ha
 // ## Copies of different ages on one database
 // slow/older_copy.py tries these with a real older build.
 
-const steps_before_copies_were_checked = 20
-
 // Script 1 is `saved`, and its run 1 has 5,000 seeds to play, and no job yet.
-fn with_unplayed_run(saved: Text, scene: fn(TestClient)) {
-  work: List<Sql> = [
-    "insert into st_member (id, name, login_name, stamp) values ('old', 'old', 'old', '')",
-    "insert into script (member_id, name, script) values ('old', 'mine', {saved})",
-    "insert into run (member_id, script_id, first_seed, seed_count) values ('old', 1, 0, 5000)",
-  ]
-
-  steps = database.Migrations.steps[..steps_before_copies_were_checked]
-  test_db.run(main, steps, inserts: work, () => scene(log_in_as_old()))
+fn with_unplayed_run(saved: Str, scene: fn(TestClient)) {
+  run: Sql =
+    "insert into run (member_id, script_id, first_seed, seed_count) values ('old', 1, 0, 5000)"
+  with_older_database(run_rules.knows_its_script, saved, [run], scene)
 }
 
 // What a copy that has never heard of `min_backoff_us` saves for seed 0 of any variant of `clash`.
