@@ -1,14 +1,7 @@
-// These tests run the real server beside an empty database, on a simulated network and clock.
-import csv
-import error
 import json { Json }
-import keys { FakeKeys }
 import sql
 import tasks
 import server/access_test { Customer }
-import server/auth { Owner }
-import server/db { Schema }
-import server/jobs_sql
 import server/scenarios {
   Reply, TestClient, anonymous, as_user, becomes_true, fill_in_path, kill, served_routes, start,
   wait,
@@ -16,37 +9,19 @@ import server/scenarios {
 import server/test_db
 import server/two_worlds
 import ./helpers { clash }
+import ./lab {
+  add_script, all_outcomes, broken_rule, change_password, clash_totals, eventful, expect_totals,
+  fresh_password, join, leave, lines_of, log_in, password_of, play_run, post_login, post_run,
+  post_script, queue_old_run, run_sql, slow_clash, slow_clash_totals, when_done,
+  with_older_database, with_runs_held, with_server,
+}
 import ./negotiation { Negotiation }
 import ./outcomes { Outcome, Tally }
 import ./run_rules
 import ./script { Backoff, Loss, PeerScript, Script, Side }
 import ./traces
 
-with scenarios
-
-// The test database accepts any client, so its password is empty.
-with Keys, KeyChecks = FakeKeys.with_keys([("DATABASE_URL", "".bytes)])
-
-fn with_server(scene: fn()) { test_db.run(main, database.Migrations.steps, scene) }
-
-fn password_of(name: Str) -> Text { "{name} has a long password" }
-
-// `path` is /join or /login, which take the same body.
-fn post_login(path: Str, name: Str, password: Str) -> Reply {
-  anonymous().post(path, json.object().put("name", name).put("password", password).finish())
-}
-
-fn join(name: Str) -> TestClient {
-  as_user(name).with_login(post_login("/join", name, password_of(name)))
-}
-
-fn log_in(name: Str) -> TestClient {
-  as_user(name).with_login(post_login("/login", name, password_of(name)))
-}
-
-fn leave(client: TestClient, name: Str) -> Reply {
-  client.call("DELETE", "/me", json.object().put("password", password_of(name)).finish())
-}
+with lab
 
 // ## Accounts
 
@@ -76,13 +51,6 @@ test "leaving takes the password" {
     expect ann.get("/scripts").status() == 401
     expect post_login("/login", "ann", password_of("ann")).status() == 401
   })
-}
-
-const fresh_password = "one that hasn't leaked"
-
-fn change_password(client: TestClient, current: Str, wanted: Str = fresh_password) -> Reply {
-  body = json.object().put("password", current).put("new_password", wanted).finish()
-  client.post("/password", body)
 }
 
 test "a new password ends the old one and every earlier token, and the work goes on" {
@@ -152,14 +120,6 @@ test "a new password is refused just when joining under that name would refuse i
 }
 
 // ## Scripts
-
-fn post_script(client: TestClient, name: Str = "clash", given: Script = clash) -> Reply {
-  client.post("/scripts", json.object().put("name", name).put("script", given).finish())
-}
-
-fn add_script(client: TestClient, name: Str = "clash", given: Script = clash) -> Int {
-  post_script(client, name, given).int_at("id")
-}
 
 test "a script is kept until it's deleted, and the newest is listed first" {
   with_server(() => {
@@ -342,26 +302,6 @@ test "there's no trace for a number that isn't a seed, or for someone else's scr
 
 // ## Runs
 
-fn post_run(client: TestClient, script_id: Int, seed_count: Int, first_seed: Int = 0) -> Reply {
-  body = json.object().put("first_seed", first_seed).put("seed_count", seed_count).finish()
-  client.post("/scripts/{script_id}/runs", body)
-}
-
-fn when_done(client: TestClient, run_id: Int) -> Reply {
-  expect becomes_true(5m, () => client.get("/runs/{run_id}").text_at("status") == "done")
-  client.get("/runs/{run_id}")
-}
-
-// Starts a run, and returns it once it's done.
-fn play_run(
-  client: TestClient,
-  script_id: Int,
-  seed_count: Int,
-  first_seed: Int = 0,
-) -> ignorable Reply {
-  when_done(client, post_run(client, script_id, seed_count, first_seed).int_at("id"))
-}
-
 // Adds up the traces of `clash` without the server's help.
 fn expect_totals_of_traces(run: Reply, first_seed: Int, seed_count: Int) {
   var all = List<Negotiation>()
@@ -397,37 +337,6 @@ test "a run counts its lost messages and rollbacks" {
     run = play_run(ann, add_script(ann, "lossy", given), 100)
     for count in ["stalls", "lost_messages", "rollbacks"] { expect run.int_at(count) == 100 }
   })
-}
-
-const slow_clash = Script {
-  ..clash,
-  a: PeerScript { ..clash.a, min_backoff_us: 12 },
-  b: PeerScript { ..clash.b, min_backoff_us: 12 },
-}
-
-// What seeds 0 to 4,999 of each script come to.
-const clash_totals = Tally {
-  swaps: 4356,
-  stalls: 644,
-  collisions: 13_907,
-  longest_us: 200,
-  rollbacks: 260,
-}
-
-const slow_clash_totals = Tally {
-  swaps: 3870,
-  stalls: 1130,
-  collisions: 16_132,
-  longest_us: 200,
-  rollbacks: 464,
-}
-
-fn expect_totals(run: Reply, wanted: Tally) {
-  expect run.int_at("swaps") == wanted.swaps and run.int_at("rejections") == wanted.rejections
-  expect run.int_at("stalls") == wanted.stalls and run.int_at("collisions") == wanted.collisions
-  expect run.int_at("longest_us") == wanted.longest_us
-  expect run.int_at("lost_messages") == wanted.lost_messages
-  expect run.json_at("rollbacks") == json.encode(wanted.rollbacks)
 }
 
 test "a run keeps to its script's shortest back-offs" {
@@ -534,26 +443,6 @@ test "runs that are played at the same time each get their own totals" {
 
 // ## Rules that the database keeps
 // These write to the tables directly, as a route or a job with a bug would.
-
-// Sends the statements to the scene's database in one transaction, without the server's help.
-fn run_sql(statements: [Sql]) {
-  with db.Pool = db.new_pool(), db.Db = test_db.of_scene() {
-    db.transaction(tx => {
-      for statement in statements { tx.execute(db.unchecked(statement)) }
-    })
-  }
-}
-
-// Returns the name of the rule that refuses the statements, or none if they're committed.
-fn broken_rule(statements: [Sql]) -> Text? {
-  run_sql(statements) catch error.Error(e) {
-    if e.cause is :constraint(name) | :duplicate(name) { return "{name}" }
-    reason = "{e.reason}"
-    return reason.strip_prefix("it broke the rule ") else fail e
-  }
-
-  none
-}
 
 // Run 1 has the seeds from 10 to 19. It has played the first two, and has no job.
 fn with_half_played_run(scene: fn()) {
@@ -664,16 +553,6 @@ test "a run starts empty, and nothing that its totals rest on can be changed" {
 
 // ## Outcomes
 
-// Follows `next` to the last page.
-fn all_outcomes(client: TestClient, run_id: Int, search: Str = "") -> List<Outcome> {
-  var all = List<Outcome>(), after = ""
-  loop {
-    reply = client.get("/runs/{run_id}/outcomes?limit=7&after={after}&{search}")
-    all.append(json.decode<List<Outcome>>(reply.json_at("items")))
-    after = json.parse(reply.body).at("next").opt_text() else return all
-  }
-}
-
 test "each listed outcome is the one in its seed's trace" {
   with_server(() => {
     ann = join("ann")
@@ -743,13 +622,6 @@ fn expect_found(client: TestClient, run_id: Int, search: Str, wanted: [Outcome])
     == wanted.map(outcome => some(outcome.seed))
 }
 
-// Has the database refuse any batch past a run's first, for as long as `steps` takes.
-fn with_runs_held(steps: fn()) {
-  run_sql(["alter table run add constraint held check (seeds_done <= 500)"])
-  steps()
-  run_sql(["alter table run drop constraint held"])
-}
-
 fn expect_progress(page: Reply, items: Int, status: Str, seeds_done: Int) {
   expect page.int_at("items.size") == items and not page.contains(`"next"`)
   expect page.text_at("status") == status
@@ -772,20 +644,6 @@ test "a page of outcomes says how much of its run has been played" {
 }
 
 // ## Exports
-
-fn lines_of(reply: Reply) -> List<Text> {
-  expect reply.header("content-type") == "text/csv; charset=utf-8"
-  csv.rows(reply.body.trim_prefix("\u{feff}"), ',').map(cells => cells.join("|"))
-}
-
-// Each of the first five counts has a different number, so that none can stand in for another.
-fn eventful() -> Script {
-  var busy = clash
-  busy.backoff = Backoff { first_window_us: 1, max_window_us: 1, max_retries: 4 }
-  busy.a.asks_at_us = [0, 1000, 1000, 1000, 1000, 1000, 1000, 1000]
-  busy.b.answers = [:accept, :reject, :reject, :ignore, :reject, :ignore, :reject]
-  busy
-}
 
 test "a run's outcomes are exported once it's done" {
   with_server(() => {
@@ -990,27 +848,6 @@ test "no route that needs a token ignores a query parameter" {
 
 // ## Work that was saved before jitter and loss
 
-// Starts the server on a database that has had only the migrations before `next_step`, so it has to
-// run the rest. There, the engineer "old" has `saved` as script 1, and whatever `work` inserts. The
-// scene gets that engineer.
-fn with_older_database(next_step: db.Step, saved: Str, work: [Sql], scene: fn(TestClient)) {
-  steps = database.Migrations.steps
-  done = steps.find_where(step => step.statement() == next_step.statement())
-    else panic("it isn't a migration")
-  var inserts: List<Sql> = [
-    "insert into st_member (id, name, login_name, stamp) values ('old', 'old', 'old', '')",
-    "insert into script (member_id, name, script) values ('old', 'clash', {saved})",
-  ]
-
-  inserts.extend(work)
-  test_db.run(main, steps[..done], inserts: inserts, () => {
-    // Only the server can hash a password, so the old account takes one from a new account.
-    _ = join("new")
-    run_sql(["update st_member set stamp = (select stamp from st_member where name = 'new')"])
-    scene(as_user("old").with_login(post_login("/login", "old", password_of("new"))))
-  })
-}
-
 const clash_before_losses = """
   \{"first_host": "a",
     "a": \{"answers": ["accept"], "asks_at_us": [0], "timeout_us": 200, "link_delay_us": 10,
@@ -1034,20 +871,6 @@ fn with_runs_before_losses(scene: fn(TestClient)) {
   ]
 
   with_older_database(database.add_outcome_losses, clash_before_losses, work, scene)
-}
-
-data OldJob is Json { run_id: Int }
-data OldQueue {}
-
-OldQueue is jobs_sql.Queue<Owner> {
-  name = "batches"
-  Value = OldJob
-}
-
-fn queue_old_run(run_id: Int) {
-  with db.Pool = db.new_pool(), db.Db = test_db.of_scene() {
-    db.transaction(tx => OldQueue {}.add(edit tx, test_db.owner("old"), OldJob { run_id }))
-  }
 }
 
 test "an old run opens, and doesn't claim that it had no rollbacks" {
