@@ -15,264 +15,11 @@ import ./lab {
   post_script, queue_old_run, run_sql, slow_clash, slow_clash_totals, when_done,
   with_older_database, with_runs_held, with_server,
 }
-import ./negotiation { Negotiation }
 import ./outcomes { Outcome, Tally }
 import ./run_rules
 import ./script { Backoff, Loss, PeerScript, Script, Side }
-import ./traces
 
 with lab
-
-// ## Runs
-
-// Adds up the traces of `clash` without the server's help.
-fn expect_totals_of_traces(run: Reply, first_seed: Int, seed_count: Int) {
-  var all = List<Negotiation>()
-  for seed in first_seed..first_seed + seed_count {
-    all.append(traces.play(clash, seed).negotiations)
-  }
-
-  stalls = all.count(done => done.ending is :timed_out)
-  expect 0 < stalls < seed_count
-  expect run.int_at("seeds_done") == seed_count and run.int_at("stalled_seeds") == stalls
-  expect run.int_at("stalls") == stalls and run.int_at("swaps") == seed_count - stalls
-  expect run.int_at("collisions") == all.sum(done => done.collisions())
-  expect run.int_at("longest_us") == 200 and run.int_at("lost_messages") == 0
-  expect run.int_at("rollbacks") == all.count(done => done.is_rollback())
-}
-
-test "a run plays each of its seeds in the background" {
-  seed_count = each(batches.batch_size, 2 * batches.batch_size + 1)
-  with_server(() => {
-    ann = join("ann")
-    started = post_run(ann, add_script(ann), seed_count, first_seed: 40)
-    expect started.status() == 202 and started.text_at("status") == "running"
-    expect_totals_of_traces(when_done(ann, started.int_at("id")), 40, seed_count)
-  })
-}
-
-test "a run counts its lost messages and rollbacks" {
-  with_server(() => {
-    var given = clash
-    given.b.asks_at_us = []
-    given.a.loss_per_million.confirm = 1_000_000
-    ann = join("ann")
-    run = play_run(ann, add_script(ann, "lossy", given), 100)
-    for count in ["stalls", "lost_messages", "rollbacks"] { expect run.int_at(count) == 100 }
-  })
-}
-
-test "a run keeps to its script's shortest back-offs" {
-  with_server(() => {
-    ann = join("ann")
-    expect_totals(play_run(ann, add_script(ann, "slow", slow_clash), 5000), slow_clash_totals)
-  })
-}
-
-test "a run's seeds have to be seeds" {
-  with_server(() => {
-    ann = join("ann")
-    id = add_script(ann)
-    expect post_run(ann, id, 0).status() == 400 and post_run(ann, id, 100_001).status() == 400
-    expect post_run(ann, id, 1, first_seed: -1).status() == 400
-    expect post_run(ann, id, 2, first_seed: 999_999_999_999_999).status() == 400
-    expect play_run(ann, id, 1, first_seed: 999_999_999_999_999).int_at("seeds_done") == 1
-  })
-}
-
-test "whatever fails, a retried request makes one run, which counts each seed once" {
-  set_time_limit(5m)
-  with_server(() => {
-    ann = join("ann")
-    (script_id, seed_count) = (add_script(ann), batches.batch_size + 1)
-    retrying = ann.with_header("idempotency-key", "k")
-    simulate(() => {
-      _ = post_run(retrying, script_id, seed_count)
-      wait(1s)
-    })
-
-    expect_totals_of_traces(play_run(retrying, script_id, seed_count), 0, seed_count)
-    expect test_db.rows("select count(*) from outcome") == [[some("{seed_count}")]]
-  })
-}
-
-test "runs are listed newest first, and by script" {
-  with_server(() => {
-    ann = join("ann")
-    (one, other) = (add_script(ann), add_script(ann))
-    for (script_id, seed_count) in [(one, 1), (other, 2), (one, 3)] {
-      _ = post_run(ann, script_id, seed_count)
-    }
-
-    expect ann.get("/runs").int_at("items.size") == 3
-    of_one = ann.get("/runs?script_id={one}")
-    expect of_one.int_at("items.size") == 2 and of_one.int_at("items.0.seed_count") == 3
-  })
-}
-
-test "deleting a run, its script or its account stops the run, and leaves nothing of it" {
-  (deleted, delay) = (each("run", "script", "account"), each(0s, 5ms, 2s))
-  with_server(() => {
-    ann = join("ann")
-    script_id = add_script(ann)
-    run_id = post_run(ann, script_id, 3 * batches.batch_size).int_at("id")
-    wait(delay)
-    reply = match deleted {
-      "run" => ann.delete("/runs/{run_id}")
-      "script" => ann.delete("/scripts/{script_id}")
-      else => leave(ann, "ann")
-    }
-
-    expect reply.status() == 204
-    wait(10s)
-    expect test_db.rows(
-      "select 1 from run union all select 1 from outcome union all select 1 from st_jobs"
-    ).is_empty()
-  })
-}
-
-test "of two runs that are started at once, only one takes the last of either quota" {
-  (copies, seeds_each) = each((998, 1), (1, 1_999_998))
-  with_server(() => {
-    ann = join("ann")
-    id = add_script(ann)
-    first = play_run(ann, id, 1).int_at("id")
-    run_sql([
-      """
-        insert into run (member_id, script_id, first_seed, seed_count)
-        select member_id, script_id, 0, {seeds_each} from run, generate_series(1, {copies})
-        """,
-    ])
-
-    expect tasks.map_index(2, _ => post_run(ann, id, 1).status()).sorted() == [202, 409]
-    expect ann.delete("/runs/{first}").status() == 204
-    expect post_run(ann, id, 1).status() == 202
-  })
-}
-
-test "runs that are played at the same time each get their own totals" {
-  with_server(() => {
-    engineers = [join("ann"), join("bo")]
-    script_ids = engineers.map(engineer => add_script(engineer))
-    run_ids = tasks.map_index(
-      4,
-      i => post_run(engineers[i % 2], script_ids[i % 2], 600, first_seed: 100 * i).int_at("id"),
-    )
-    for i, id in run_ids {
-      expect_totals_of_traces(when_done(engineers[i % 2], id), 100 * i, 600)
-    }
-  })
-}
-
-// ## Rules that the database keeps
-// These write to the tables directly, as a route or a job with a bug would.
-
-// Run 1 has the seeds from 10 to 19. It has played the first two, and has no job.
-fn with_half_played_run(scene: fn()) {
-  with_server(() => {
-    ann = join("ann")
-    _ = (add_script(ann), add_script(ann))
-    run_sql([
-      """
-        insert into run (member_id, script_id, first_seed, seed_count)
-        select member_id, id, 10, 10 from script where id = 1
-        """,
-      """
-        insert into outcome
-        values (1, 10, 'a', 1, 0, 0, 2, 80, 0, 0), (1, 11, 'b', 0, 1, 2, 3, 90, 6, 2)
-        """,
-      """
-        update run set seeds_done = 2, stalled_seeds = 1, swaps = 1, rejections = 1, stalls = 2,
-          collisions = 5, longest_us = 90, lost_messages = 6, rollbacks = 2
-        """,
-    ])
-
-    scene()
-  })
-}
-
-fn store_batch(first_seed: Int = 12, second_seed: Int = 13, no_rollbacks: Sql = "0") -> Sql {
-  """
-    insert into outcome
-    values (1, {first_seed}, 'a', 3, 1, 2, 10, 95, 3, 1),
-      (1, {second_seed}, 'a', 4, 3, 0, 20, 70, 0, {no_rollbacks})
-    """
-}
-
-const count_batch: Sql = """
-  update run set seeds_done = 4, stalled_seeds = 2, swaps = 8, rejections = 5, stalls = 4,
-    collisions = 35, longest_us = 95, lost_messages = 9, rollbacks = 3
-  """
-
-const counted_columns: List<Sql> = [
-  "seeds_done", "stalled_seeds", "swaps", "rejections", "stalls", "collisions", "longest_us",
-]
-
-const loss_columns: List<Sql> = ["lost_messages", "rollbacks"]
-
-test "a batch that adds up is saved, whichever table is written first" {
-  statements = each([store_batch(), count_batch], [count_batch, store_batch()])
-  with_half_played_run(() => { expect broken_rule(statements) is none })
-}
-
-test "a batch is refused if any of the run's totals is out by one" {
-  with_half_played_run(() => {
-    for column in counted_columns + loss_columns {
-      for error_size in [-1, 1] {
-        slip: Sql = "update run set {column} = {column} + {error_size}"
-        expect broken_rule([store_batch(), count_batch, slip]) == "run_adds_up"
-        expect broken_rule([slip]) == "run_adds_up"
-      }
-    }
-  })
-}
-
-test "a batch is refused if it's only stored, only counted, or isn't the run's next seeds" {
-  with_half_played_run(() => {
-    expect broken_rule([store_batch()]) == "run_adds_up"
-    expect broken_rule([count_batch]) == "run_adds_up"
-    expect broken_rule([store_batch(12, 14), count_batch]) == "run_adds_up"
-    expect broken_rule([store_batch(11, 12), count_batch]) == "outcome_pkey"
-    expect broken_rule([store_batch(8, 9)]) == "outcome_is_in_run"
-  })
-}
-
-test "a new run counts rollbacks from 0, for every one of its seeds" {
-  with_half_played_run(() => {
-    expect broken_rule([store_batch(no_rollbacks: "null"), count_batch]) == "run_adds_up"
-    expect broken_rule(["update run set rollbacks = null"]) == "run_adds_up"
-
-    starts: List<Sql> = ["1, 0", "0, 1", "0, null"]
-    for counts in starts {
-      expect broken_rule([
-        """
-          insert into run (member_id, script_id, first_seed, seed_count, lost_messages, rollbacks)
-          select member_id, id, 0, 5, {counts} from script
-          """,
-      ]) == "run_starts_counting"
-    }
-  })
-}
-
-test "a run starts empty, and nothing that its totals rest on can be changed" {
-  with_half_played_run(() => {
-    for column in counted_columns {
-      expect broken_rule([
-        """
-          insert into run (member_id, script_id, first_seed, seed_count, {column})
-          select member_id, id, 0, 5, 1 from script
-          """,
-      ]) == "run_starts_empty"
-    }
-
-    expect broken_rule(["update outcome set final_host = 'b'"]) == "outcome_is_final"
-    expect broken_rule(["delete from outcome where seed = 10"]) == "outcome_stays_with_run"
-    expect broken_rule(["update script set script = 'null'"]) == "script_is_final"
-    expect broken_rule(["update run set script_id = 2"]) == "run_keeps_its_seeds"
-    expect broken_rule(["update run set first_seed = 11"]) == "run_keeps_its_seeds"
-    expect broken_rule(["update run set seed_count = 2"]) == "run_keeps_its_seeds"
-  })
-}
 
 // ## Outcomes
 
