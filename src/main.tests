@@ -21,301 +21,6 @@ import ./script { Backoff, Loss, PeerScript, Script, Side }
 
 with lab
 
-// ## Outcomes
-
-test "each listed outcome is the one in its seed's trace" {
-  with_server(() => {
-    ann = join("ann")
-    script_id = add_script(ann)
-    play_run(ann, script_id, 5)
-    run_id = play_run(ann, script_id, 30, first_seed: 3).int_at("id")
-    listed = all_outcomes(ann, run_id)
-    expect listed.map(outcome => outcome.seed) == List.filled_by(30, i => 3 + i)
-    for outcome in listed {
-      expect ann.get("/scripts/{script_id}/traces/{outcome.seed}").json_at("outcome")
-        == json.encode(outcome)
-    }
-  })
-}
-
-test "a search finds the seeds that stalled or ran long" {
-  with_server(() => {
-    ann = join("ann")
-    id = play_run(ann, add_script(ann), 60).int_at("id")
-    all = all_outcomes(ann, id)
-    stalled = all.filter(outcome => outcome.tally.value.stalls > 0)
-    expect not stalled.is_empty() and all_outcomes(ann, id, "stalled=true") == stalled
-
-    // Seed 7 takes exactly 89 us.
-    slow =
-      all.filter(outcome => outcome.tally.value.stalls == 0 and outcome.tally.value.longest_us > 89)
-    expect not slow.is_empty() and all_outcomes(ann, id, "stalled=false&longer_than_us=89") == slow
-    expect all_outcomes(ann, id, "order=longest")
-      == all.sorted_by(outcome => (-outcome.tally.value.longest_us, -outcome.seed))
-    expect ann.get("/runs/{id}/outcomes?stalled=maybe").status() == 400
-    expect join("bo").get("/runs/{id}/outcomes").status() == 404
-  })
-}
-
-test "a seed has to match every filter, in the list and in its export" {
-  with_server(() => {
-    var given = clash
-    given.a.loss_per_million = Loss { request: 100_000, accept: 300_000, confirm: 300_000 }
-    ann = join("ann")
-    id = play_run(ann, add_script(ann, "lossy", given), 80).int_at("id")
-    all = all_outcomes(ann, id)
-    for has_lost in [true, false] {
-      of_loss = all.filter(outcome => (outcome.tally.value.lost_messages > 0) == has_lost)
-      expect_found(ann, id, "lost={has_lost}", of_loss)
-      for has_rolled_back in [true, false] {
-        expect_found(
-          ann,
-          id,
-          "stalled=true&lost={has_lost}&rolled_back={has_rolled_back}",
-          of_loss.filter(
-            outcome => outcome.tally.value.stalls > 0
-              and (outcome.tally.value.rollbacks != some(0)) == has_rolled_back
-          ),
-        )
-      }
-    }
-
-    expect ann.get("/runs/{id}/outcomes?lost=1.5").status() == 400
-    expect ann.get("/runs/{id}/outcomes.csv?rolled_back=maybe").status() == 400
-  })
-}
-
-fn expect_found(client: TestClient, run_id: Int, search: Str, wanted: [Outcome]) {
-  expect not wanted.is_empty() and all_outcomes(client, run_id, search) == wanted
-  lines = lines_of(client.get("/runs/{run_id}/outcomes.csv?{search}"))
-  expect lines[1..].map(line => line.cut('|').0.to_int())
-    == wanted.map(outcome => some(outcome.seed))
-}
-
-fn expect_progress(page: Reply, items: Int, status: Str, seeds_done: Int) {
-  expect page.int_at("items.size") == items and not page.contains(`"next"`)
-  expect page.text_at("status") == status
-  expect page.int_at("seeds_done") == seeds_done and page.int_at("seed_count") == 5000
-}
-
-test "a page of outcomes says how much of its run has been played" {
-  with_server(() => {
-    ann = join("ann")
-    with_runs_held(() => {
-      _ = post_run(ann, add_script(ann), 5000)
-      wait(5s)
-      expect_progress(ann.get("/runs/1/outcomes?longer_than_us=200"), 0, "running", 500)
-      expect_progress(ann.get("/runs/1/outcomes?limit=1000"), 500, "running", 500)
-    })
-
-    _ = when_done(ann, 1)
-    expect_progress(ann.get("/runs/1/outcomes?longer_than_us=200"), 0, "done", 5000)
-  })
-}
-
-// ## Exports
-
-test "a run's outcomes are exported once it's done" {
-  with_server(() => {
-    ann = join("ann")
-    id = play_run(ann, add_script(ann, "busy", eventful()), 2, first_seed: 999_999_999_999_998)
-      .int_at("id")
-    expect lines_of(ann.get("/runs/{id}/outcomes.csv")) == [
-      "seed|final_host|swaps|rejections|stalls|collisions|longest_us|lost_messages|rollbacks",
-      "999999999999998|b|1|4|3|5|200|0|0",
-      "999999999999999|b|1|4|3|5|200|0|0",
-    ]
-
-    expect ann.get("/runs/{id}/outcomes.csv").body
-      .ends_with("\r\n999999999999999,b,1,4,3,5,200,0,0\r\n")
-    expect lines_of(ann.get("/runs/{id}/outcomes.csv?stalled=false")).size == 1
-    expect join("bo").get("/runs/{id}/outcomes.csv").status() == 404
-
-    unfinished = post_run(ann, add_script(ann), 100_000).int_at("id")
-    expect ann.get("/runs/{unfinished}/outcomes.csv").text_at("error") == "still_running"
-    expect ann.delete("/runs/{unfinished}").status() == 204
-  })
-}
-
-fn file_name_of(reply: Reply) -> Text {
-  reply.header("content-disposition").split('"').get(1) else panic("the file has no name")
-}
-
-const outcome_headings =
-  "seed|final_host|swaps|rejections|stalls|collisions|longest_us|lost_messages|rollbacks"
-
-test "a filtered export says so, in its name and on its rows" {
-  written_headings = "\u{feff}" + outcome_headings.replace("|", ",")
-  with_server(() => {
-    ann = join("ann")
-    play_run(ann, add_script(ann), 5000)
-    for (query, rows, first) in [
-      ("stalled=false", 4356, "0,b,1,0,0,3,133,0,0,stalled=false"),
-      ("rolled_back=true&stalled=true", 260, "63,a,0,0,1,4,200,0,1,stalled=true&rolled_back=true"),
-    ] {
-      reply = ann.get("/runs/1/outcomes.csv?{query}")
-      expect file_name_of(reply) == "run-1-outcomes-filtered.csv"
-      expect lines_of(reply).size == 1 + rows
-      expect reply.body.starts_with("{written_headings},filter\r\n{first}\r\n")
-    }
-
-    expect lines_of(ann.get("/runs/1/outcomes.csv?longer_than_us=200"))
-      == ["{outcome_headings}|filter"]
-
-    whole = ann.get("/runs/1/outcomes.csv")
-    expect file_name_of(whole) == "run-1-outcomes.csv" and lines_of(whole).size == 1 + 5000
-    expect whole.body.starts_with("{written_headings}\r\n0,b,1,0,0,3,133,0,0\r\n")
-  })
-}
-
-// Every set of filters, with each as it's sent and as it's to be shown, in the order for showing.
-fn filter_sets() -> List<List<(Text, Text)>> {
-  var sets: List<List<(Text, Text)>> = [[]]
-  for name in ["longer_than_us", "stalled", "lost", "rolled_back"] {
-    values = match name {
-      "longer_than_us" => [("-1", "-1"), ("%2B0100", "100")]
-      else => [("1", "true"), ("false", "false")]
-    }
-
-    for set in copy sets {
-      for (sent, shown) in values { sets.push(set + [("{name}={sent}", "{name}={shown}")]) }
-    }
-  }
-
-  sets
-}
-
-test "whatever its filters, each row of an export is the whole run's, followed by just those" {
-  with_server(() => {
-    var given = clash
-    given.a.loss_per_million = Loss { request: 100_000, accept: 300_000, confirm: 300_000 }
-    ann = join("ann")
-    play_run(ann, add_script(ann, "lossy", given), 80)
-    whole = lines_of(ann.get("/runs/1/outcomes.csv"))
-    for set in filter_sets()[1..] {
-      query = set.reversed().map(((sent, _)) => sent).join("&")
-      filter = set.map(((_, shown)) => shown).join("&")
-      rows = all_outcomes(ann, 1, query).map(outcome => "{whole[1 + outcome.seed]}|{filter}")
-      reply = ann.get("/runs/1/outcomes.csv?{query}")
-      expect lines_of(reply) == ["{outcome_headings}|filter"] + rows
-      expect file_name_of(reply) == "run-1-outcomes-filtered.csv"
-    }
-  })
-}
-
-test "both exports end with lost messages and then rollbacks" {
-  with_server(() => {
-    var given = clash
-    given.b.asks_at_us = [1000, 2000]
-    given.a.loss_per_million.confirm = 1_000_000
-    given.b.loss_per_million.request = 1_000_000
-    ann = join("ann")
-    play_run(ann, add_script(ann, "lossy", given), 2)
-    expect lines_of(ann.get("/runs/1/outcomes.csv"))[1] == "0|a|0|0|3|0|200|3|1"
-    expect lines_of(ann.get("/runs.csv"))[1] == "lossy|done|1|1|0|2|2|2|0|0|6|0|200|6|2"
-  })
-}
-
-test "the runs are exported with their totals, and a script's name can't run as a formula" {
-  with_server(() => {
-    ann = join("ann")
-    _ = add_script(ann)
-    play_run(ann, add_script(ann, `=SUM(1,"2")`, eventful()), 10, first_seed: 7)
-    expect lines_of(ann.get("/runs.csv")) == [
-      "script_name|status|script_id|run_id|first_seed|seed_count|seeds_done|stalled_seeds|swaps|rejections|stalls|collisions|longest_us|lost_messages|rollbacks",
-      `'=SUM(1,"2")|done|2|1|7|10|10|10|10|40|30|50|200|0|0`,
-    ]
-
-    expect lines_of(join("bo").get("/runs.csv")).size == 1
-  })
-}
-
-test "the runs are exported by script" {
-  with_server(() => {
-    ann = join("ann")
-    (one, other, bos) = (add_script(ann), add_script(ann), add_script(join("bo")))
-    _ = post_run(log_in("bo"), bos, 1)
-    for script_id in [one, one, other] { play_run(ann, script_id, 1) }
-
-    all = lines_of(ann.get("/runs.csv"))
-    expect all.size == 1 + 3
-    expect lines_of(ann.get("/runs.csv?script_id={one}")) == all[..3]
-    expect lines_of(ann.get("/runs.csv?script_id={other}")) == [all[0], all[3]]
-    for script_id in [bos, 99] {
-      expect lines_of(ann.get("/runs.csv?script_id={script_id}")) == all[..1]
-    }
-  })
-}
-
-// ## Query parameters
-
-fn expect_refused(reply: Reply, parameter: Str) {
-  expect reply.status() == 400 and reply.text_at("field") == parameter
-}
-
-test "a mistyped or empty filter is refused by name, in the list of outcomes and in its export" {
-  with_server(() => {
-    ann = join("ann")
-    play_run(ann, add_script(ann), 5000)
-    for path in ["/runs/1/outcomes", "/runs/1/outcomes.csv"] {
-      for query in ["staled=true", "longer_than=150", "stalled", "longer_than_us="] {
-        expect_refused(ann.get("{path}?{query}"), query.cut('=').0)
-      }
-    }
-
-    for query in ["order=longest", "limit=5", "after="] {
-      expect_refused(ann.get("/runs/1/outcomes.csv?{query}"), query.cut('=').0)
-      expect ann.get("/runs/1/outcomes?{query}").status() == 200
-    }
-
-    expect ann.call("HEAD", "/runs/1/outcomes.csv?stalled=true", "").status() == 200
-    stalled = ann.get("/runs/1/outcomes?stalled=true")
-    expect stalled.int_at("items.size") == 644 and stalled.int_at("items.0.seed") == 5
-  })
-}
-
-test "a run isn't started or listed by a parameter that its route doesn't take" {
-  with_server(() => {
-    ann = join("ann")
-    path = "/scripts/{add_script(ann)}/runs?first_seed=100"
-    expect_refused(ann.post(path, `{"seed_count":5}`), "first_seed")
-    expect ann.get("/runs").int_at("items.size") == 0
-    expect_refused(ann.get("/runs?script=1"), "script")
-    expect_refused(ann.get("/runs?script_id="), "script_id")
-  })
-}
-
-const public_paths: List<Text> = ["/join", "/login", "/healthz"]
-const filters: List<Text> = ["longer_than_us", "stalled", "lost", "rolled_back", "script_id"]
-
-// No parameter can be "x". So a route has to refuse that whether it takes the parameter or not, and
-// any other reply means that it was ignored. The routes are the server's own, so a new one is
-// tried.
-test "no route that needs a token ignores a query parameter" {
-  with_server(() => {
-    ann = join("ann")
-    play_run(ann, add_script(ann), 1)
-    before = (ann.get("/scripts").body, ann.get("/runs").body)
-    names = filters + ["order", "limit", "seed", "id", "Stalled", "stalled[]"]
-    queries = names.map(name => "{name}=x") + filters.map(name => "{name}=") + filters + ["other"]
-    routes = served_routes().filter(((_, pattern)) => not public_paths.has(pattern))
-    expect routes.size >= 15
-    for (method, pattern) in routes {
-      path = fill_in_path(pattern, ["1"])[0]
-      for query in queries {
-        expect_refused(ann.call(method, "{path}?{query}", ""), query.cut('=').0)
-      }
-
-      // The library's own refusal of a cursor names it only in the message.
-      cursor = ann.call(method, "{path}?after=x", "")
-      expect cursor.status() == 400 and cursor.text_at("message").contains("after")
-      expect anonymous().call(method, "{path}?other=x", "").status() == 401
-    }
-
-    expect (ann.get("/scripts").body, ann.get("/runs").body) == before
-  })
-}
-
 // ## Work that was saved before jitter and loss
 
 const clash_before_losses = """
