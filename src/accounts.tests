@@ -55,6 +55,17 @@ test "a new password ends the old one and every earlier token, and the work goes
   })
 }
 
+test "a new password may be the old one, which just ends every earlier token" {
+  with_server(() => {
+    earlier = lab.join("ann")
+    changed = lab.change_password(earlier, password_of("ann"), password_of("ann"))
+    expect changed.status() == 200
+    expect as_user("ann").with_login(changed).get("/scripts").status() == 200
+    expect earlier.get("/scripts").status() == 401
+    expect post_login("/login", "ann", password_of("ann")).status() == 200
+  })
+}
+
 test "a change of password that's refused changes nothing" {
   with_server(() => {
     (first, second) = (lab.join("ann"), lab.log_in("ann"))

@@ -1,11 +1,21 @@
-import server/scenarios { Reply }
+import server/scenarios { Reply, wait }
 import ./helpers { clash }
 import ./lab {
-  add_script, all_outcomes, eventful, join, lines_of, log_in, play_run, post_run, with_server,
+  add_script, all_outcomes, eventful, join, lines_of, log_in, play_run, post_run, with_runs_held,
+  with_server,
 }
 import ./script { Loss }
 
 with lab
+
+const outcome_headings =
+  "seed|final_host|swaps|rejections|stalls|collisions|longest_us|lost_messages|rollbacks"
+
+const run_headings = "script_name|status|script_id|run_id|first_seed|seed_count|seeds_done|stalled_seeds|swaps|rejections|stalls|collisions|longest_us|lost_messages|rollbacks"
+
+fn file_name_of(reply: Reply) -> Text {
+  reply.header("content-disposition").split('"').get(1) else panic("the file has no name")
+}
 
 test "a run's outcomes are exported once it's done" {
   with_server(() => {
@@ -13,7 +23,7 @@ test "a run's outcomes are exported once it's done" {
     id = play_run(ann, add_script(ann, "busy", eventful()), 2, first_seed: 999_999_999_999_998)
       .int_at("id")
     expect lines_of(ann.get("/runs/{id}/outcomes.csv")) == [
-      "seed|final_host|swaps|rejections|stalls|collisions|longest_us|lost_messages|rollbacks",
+      outcome_headings,
       "999999999999998|b|1|4|3|5|200|0|0",
       "999999999999999|b|1|4|3|5|200|0|0",
     ]
@@ -28,13 +38,6 @@ test "a run's outcomes are exported once it's done" {
     expect ann.delete("/runs/{unfinished}").status() == 204
   })
 }
-
-fn file_name_of(reply: Reply) -> Text {
-  reply.header("content-disposition").split('"').get(1) else panic("the file has no name")
-}
-
-const outcome_headings =
-  "seed|final_host|swaps|rejections|stalls|collisions|longest_us|lost_messages|rollbacks"
 
 test "a filtered export says so, in its name and on its rows" {
   written_headings = "\u{feff}" + outcome_headings.replace("|", ",")
@@ -113,12 +116,37 @@ test "the runs are exported with their totals, and a script's name can't run as 
     ann = join("ann")
     _ = add_script(ann)
     play_run(ann, add_script(ann, `=SUM(1,"2")`, eventful()), 10, first_seed: 7)
-    expect lines_of(ann.get("/runs.csv")) == [
-      "script_name|status|script_id|run_id|first_seed|seed_count|seeds_done|stalled_seeds|swaps|rejections|stalls|collisions|longest_us|lost_messages|rollbacks",
-      `'=SUM(1,"2")|done|2|1|7|10|10|10|10|40|30|50|200|0|0`,
-    ]
+    expect lines_of(ann.get("/runs.csv"))
+      == [run_headings, `'=SUM(1,"2")|done|2|1|7|10|10|10|10|40|30|50|200|0|0`]
 
     expect lines_of(join("bo").get("/runs.csv")).size == 1
+  })
+}
+
+test "the runs' file has a byte-order mark, ends its lines in CR LF and quotes a name" {
+  with_server(() => {
+    ann = join("ann")
+    _ = add_script(ann)
+    play_run(ann, add_script(ann, `Both, "at once"`), 5000)
+    reply = ann.get("/runs.csv")
+    row = `"Both, ""at once""",done,2,1,0,5000,5000,644,4356,0,644,13907,200,0,260`
+    expect file_name_of(reply) == "runs.csv"
+    expect reply.body == "\u{feff}{run_headings.replace("|", ",")}\r\n{row}\r\n"
+  })
+}
+
+test "an unfinished run is exported with the totals of its seeds so far" {
+  with_server(() => {
+    ann = join("ann")
+    script_id = add_script(ann)
+    play_run(ann, script_id, 500)
+    with_runs_held(() => {
+      _ = post_run(ann, script_id, 5000)
+      wait(5s)
+      lines = lines_of(ann.get("/runs.csv"))
+      totals = lines[1].strip_prefix("clash|done|1|1|0|500|500|") else panic("run 1 is done")
+      expect lines[2] == "clash|running|1|2|0|5000|500|{totals}"
+    })
   })
 }
 

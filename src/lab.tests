@@ -17,6 +17,10 @@ import ./script { Backoff, PeerScript, Script }
 
 pub fn with_server(scene: fn()) { test_db.run(main.main, database.Migrations.steps, scene) }
 
+pub fn expect_refused(reply: Reply, field: Str) {
+  expect reply.status() == 400 and reply.text_at("field") == field
+}
+
 // ## Accounts
 
 pub fn password_of(name: Str) -> Text { "{name} has a long password" }

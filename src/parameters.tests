@@ -1,11 +1,7 @@
-import server/scenarios { Reply, anonymous, fill_in_path, served_routes }
-import ./lab { add_script, join, play_run, with_server }
+import server/scenarios { anonymous, fill_in_path, served_routes }
+import ./lab { add_script, expect_refused, join, password_of, play_run, post_login, with_server }
 
 with lab
-
-fn expect_refused(reply: Reply, parameter: Str) {
-  expect reply.status() == 400 and reply.text_at("field") == parameter
-}
 
 test "a mistyped or empty filter is refused by name, in the list of outcomes and in its export" {
   with_server(() => {
@@ -36,6 +32,31 @@ test "a run isn't started or listed by a parameter that its route doesn't take" 
     expect ann.get("/runs").int_at("items.size") == 0
     expect_refused(ann.get("/runs?script=1"), "script")
     expect_refused(ann.get("/runs?script_id="), "script_id")
+  })
+}
+
+test "a limit out of range, a repeated filter and the first unknown parameter are refused by name" {
+  with_server(() => {
+    ann = join("ann")
+    play_run(ann, add_script(ann), 5000)
+    page = ann.get("/runs/1/outcomes")
+    expect page.int_at("items.size") == 1000 and not page.text_at("next").is_empty()
+    for limit in [0, 1001] {
+      expect_refused(ann.get("/runs/1/outcomes?limit={limit}"), "limit")
+    }
+
+    for path in ["/runs/1/outcomes", "/runs/1/outcomes.csv"] {
+      expect_refused(ann.get("{path}?stalled=true&stalled=false"), "stalled")
+      expect_refused(ann.get("{path}?stalled=true&first=1&second=2"), "first")
+    }
+  })
+}
+
+test "a route that needs no token skips unknown parameters" {
+  with_server(() => {
+    _ = join("ann")
+    expect anonymous().get("/healthz?x=1").status() == 200
+    expect post_login("/login?x=1", "ann", password_of("ann")).status() == 200
   })
 }
 

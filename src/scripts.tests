@@ -1,7 +1,7 @@
 import tasks
 import server/scenarios { Reply, TestClient, anonymous, kill, start }
 import ./helpers { clash }
-import ./lab { add_script, join, post_script, run_sql, with_server }
+import ./lab { add_script, expect_refused, join, post_script, run_sql, with_server }
 
 with lab
 
@@ -26,9 +26,41 @@ test "a mistake in a script is refused, and its field is named" {
     ann = join("ann")
     body = json.object().put("name", "x").put("script", clash).finish()
     zero = ann.post("/scripts", body.replace(`"link_delay_us":20`, `"link_delay_us":0`))
-    expect zero.status() == 400 and zero.text_at("field") == "script.b.link_delay_us"
+    expect_refused(zero, "script.b.link_delay_us")
     expect ann.post("/scripts", body.replace("asks_at_us", "asks_at_ms")).status() == 400
     expect ann.get("/scripts").int_at("items.size") == 0
+  })
+}
+
+test "a name has 1 to 100 characters" {
+  with_server(() => {
+    ann = join("ann")
+    expect post_script(ann, "é".repeat(100)).status() == 201
+    for name in ["", "é".repeat(101)] { expect_refused(post_script(ann, name), "name") }
+  })
+}
+
+test "a peer has up to 100 asks and 200 answers" {
+  var longest = clash
+  longest.a.asks_at_us = List.filled(100, script.Micros(0))
+  longest.b.answers = List.filled(200, script.Answer.reject)
+  body = json.object().put("name", "x").put("script", longest).finish()
+  with_server(() => {
+    ann = join("ann")
+    expect ann.post("/scripts", body).status() == 201
+    expect_refused(ann.post("/scripts", body.replace("[0,", "[0,0,")), "script.a.asks_at_us")
+    one_more = body.replace(`["reject",`, `["reject","reject",`)
+    expect_refused(ann.post("/scripts", one_more), "script.b.answers")
+  })
+}
+
+test "a script that's sent twice under one idempotency key is saved once" {
+  with_server(() => {
+    ann = join("ann")
+    retrying = ann.with_header("idempotency-key", "k")
+    (first, second) = (post_script(retrying), post_script(retrying))
+    expect first.status() == 201 and second.status() == 201 and second.body == first.body
+    expect ann.get("/scripts").int_at("items.size") == 1
   })
 }
 
@@ -75,8 +107,7 @@ test "a bad jitter or loss is refused, and its field is named" {
       (`"loss_per_million":{"confirm":1000001}`, "loss_per_million.confirm"),
       (`"loss_per_million":{"ack":5}`, "loss_per_million.ack"),
     ] {
-      refusal = post_with_fields(ann, fields)
-      expect refusal.status() == 400 and refusal.text_at("field") == "script.b.{named}"
+      expect_refused(post_with_fields(ann, fields), "script.b.{named}")
     }
 
     expect ann.get("/scripts").int_at("items.size") == 0
@@ -112,13 +143,22 @@ test "a shortest back-off that's out of range or outlasts the first window is re
     ann = join("ann")
     for side in Side.all {
       for written in ["-1", "1.5", "3600000001", "null", "16", "256", "3600000000"] {
-        refusal = post_with_minimum(ann, side, written)
-        expect refusal.status() == 400
-        expect refusal.text_at("field") == "script.{side.name}.min_backoff_us"
+        expect_refused(post_with_minimum(ann, side, written), "script.{side.name}.min_backoff_us")
       }
     }
 
     expect ann.get("/scripts").int_at("items.size") == 0
+  })
+}
+
+test "if both shortest back-offs outlast the first window, a's is named" {
+  body = json.object().put("name", "x").put("script", clash).finish()
+  with_server(() => {
+    refusal =
+      join("ann").post("/scripts", body.replace(`"min_backoff_us":0`, `"min_backoff_us":16`))
+    expect_refused(refusal, "script.a.min_backoff_us")
+    expect refusal.text_at("message")
+      == "script.a.min_backoff_us: must be less than backoff.first_window_us"
   })
 }
 
