@@ -10,16 +10,25 @@ import server/sheets
 import server/verbs { Verbs }
 import ./access { Runs }
 import ./outcomes { Outcome, Tally }
+import ./parameters { Taken, fields_of }
 import ./results { Search }
 import ./run { Run }
 import ./runs
 
+const runs_route = "GET /runs.csv"
+const outcomes_route = "GET /runs/:id/outcomes.csv"
+
+pub const queries: List<Taken> = [
+  Taken { route: runs_route, names: fields_of<runs.Filter>() },
+  Taken { route: outcomes_route, names: fields_of<Search>() },
+]
+
 pub fn add_routes(edit router: http.Router<Text>) {
-  router.query("GET /runs.csv", export_runs)
+  router.query(runs_route, export_runs)
 
   // The largest run has 100,000 rows.
   router.with(http.Options { cpu: 2s, priority: :low }, group => {
-    group.query("GET /runs/:id/outcomes.csv", export_outcomes)
+    group.query(outcomes_route, export_outcomes)
   })
 }
 

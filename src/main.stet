@@ -20,6 +20,8 @@ import ./results
 import ./runs
 import ./scripts
 
+const queries = scripts.queries + runs.queries + results.queries + exports.queries
+
 fn add_routes(edit router: http.Router<Text>) {
   accounts.add_routes(edit router)
   scripts.add_routes(edit router)
@@ -56,7 +58,7 @@ fn main() {
         request => members_sql.identify_caller(request, database.accounts),
         http.coded_errors,
         add_routes,
-        order: parameters.OnlyKnown {},
+        order: parameters.OnlyKnown { taken: queries },
       )
     }
   })

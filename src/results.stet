@@ -10,10 +10,20 @@ import server/row_ids { Id }
 import server/verbs { Verbs }
 import ./access { Outcomes, Runs }
 import ./outcomes { Outcome }
+import ./parameters { Taken, fields_of }
 import ./run { Run, Status }
 import ./runs
 
-pub fn add_routes(edit router: http.Router<Text>) { router.query("GET /runs/:id/outcomes", list) }
+const list_route = "GET /runs/:id/outcomes"
+
+pub const queries: List<Taken> = [
+  Taken {
+    route: list_route,
+    names: fields_of<Search>() + fields_of<Sorting>() + fields_of<Paging>(),
+  },
+]
+
+pub fn add_routes(edit router: http.Router<Text>) { router.query(list_route, list) }
 
 pub data Search {
   stalled: Bool? = none,
@@ -54,6 +64,7 @@ pub fn matching(owner: Owner, found: Run, search: Search) -> sql.Rows<Outcomes> 
 
 type Order = seed | longest
 data Sorting is http.Query { order: Order = :seed }
+type Paging = owned.Wanted<1000>
 
 // `router.query` reads the run and its outcomes at one moment, so the progress is true of the
 // items.
@@ -71,7 +82,7 @@ fn list(
   id: Id<Runs>,
   search: Search,
   sorting: Sorting,
-  paging: owned.Wanted<1000>,
+  paging: Paging,
 ) -> OutcomePage {
   found = runs.find(edit tx, engineer.owner(), id)
   order: sql.Order<Outcome> = match sorting.order {

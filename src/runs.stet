@@ -12,6 +12,7 @@ import server/row_ids { Id }
 import server/verbs { Verbs }
 import ./access { Locked, Runs, Scripts }
 import ./batches
+import ./parameters { Taken, fields_of }
 import ./run { Run, Status }
 import ./scripts
 import ./traces { Seed }
@@ -20,9 +21,15 @@ const max_seeds_per_run = 100_000
 const max_runs_per_engineer = 1000
 const max_seeds_per_engineer = 2_000_000
 
+const list_route = "GET /runs"
+
+pub const queries: List<Taken> = [
+  Taken { route: list_route, names: fields_of<Filter>() + fields_of<Paging>() },
+]
+
 pub fn add_routes(edit router: http.Router<Text>) {
   router.change("POST /scripts/:id/runs", start)
-  router.read("GET /runs", list)
+  router.read(list_route, list)
   router.query("GET /runs/:id", show)
   router.change("DELETE /runs/:id", delete)
 }
@@ -81,7 +88,9 @@ pub fn matching(owner: Owner, filter: Filter) -> sql.Rows<Runs> {
   rows
 }
 
-fn list(engineer: SignedIn<Text>, filter: Filter, paging: owned.Wanted<100>) -> Page<RunView> {
+type Paging = owned.Wanted<100>
+
+fn list(engineer: SignedIn<Text>, filter: Filter, paging: Paging) -> Page<RunView> {
   page = db.page<Run>(matching(engineer.owner(), filter), "id desc", paging.page())
   Page { items: page.items.map(view_of), next: page.next }
 }

@@ -12,14 +12,19 @@ import server/verbs { Verbs }
 import ./access { Locked, Scripts }
 import ./negotiation { Negotiation }
 import ./outcomes { Outcome }
+import ./parameters { Taken, fields_of }
 import ./script { Backoff, PeerScript, Script, Side, minimum_fits }
 import ./traces { Seed }
 
 const max_scripts_per_engineer = 1000
 
+const list_route = "GET /scripts"
+
+pub const queries: List<Taken> = [Taken { route: list_route, names: fields_of<Paging>() }]
+
 pub fn add_routes(edit router: http.Router<Text>) {
   router.change("POST /scripts", add)
-  router.read("GET /scripts", list)
+  router.read(list_route, list)
   router.query("GET /scripts/:id", show)
   router.change("DELETE /scripts/:id", delete)
   router.read("GET /scripts/:id/traces/:seed", show_trace)
@@ -73,9 +78,11 @@ fn add(engineer: Locked, edit tx: Tx, new: NewScript) -> Created<SavedScript> {
     """)))
 }
 
+type Paging = owned.Wanted<100>
+
 data Listed is Json, Row { id: Id<Scripts>, name: Text, created_at: Moment }
 
-fn list(engineer: SignedIn<Text>, paging: owned.Wanted<100>) -> Page<Listed> {
+fn list(engineer: SignedIn<Text>, paging: Paging) -> Page<Listed> {
   db.page<Listed>(access.scripts(engineer.owner()), "id desc", paging.page())
 }
 
