@@ -25,6 +25,7 @@ pub const queries: List<Taken> = [
 
 pub fn add_routes(edit router: http.Router<Text>) { router.query(list_route, list) }
 
+// Each filter has a field here, and a branch in `conditions`.
 pub data Search {
   stalled: Bool? = none,
   longer_than_us: Int? = none,
@@ -35,13 +36,34 @@ pub data Search {
 // A filter with no value gets 400, and isn't taken as left out.
 pub Search is http.Query { null_is_none = false }
 
+// A filter that was given, as it's written in a query and as it's tested in the database.
+data Condition { written: Text, sql: sql.Where<Outcomes> }
+
+// They're in the order that an export shows them.
+fn Search.conditions(self) -> List<Condition> {
+  var given = List<Condition>()
+  if @longer_than_us is some(limit_us) {
+    given.push(Condition { written: "longer_than_us={limit_us}", sql: "longest_us > {limit_us}" })
+  }
+
+  if @stalled is some(wanted) {
+    given.push(Condition { written: "stalled={wanted}", sql: "(stalls > 0) = {wanted}" })
+  }
+
+  if @lost is some(wanted) {
+    given.push(Condition { written: "lost={wanted}", sql: "(lost_messages > 0) = {wanted}" })
+  }
+
+  if @rolled_back is some(wanted) {
+    given.push(Condition { written: "rolled_back={wanted}", sql: "(rollbacks > 0) = {wanted}" })
+  }
+
+  given
+}
+
 // The filters that were given, as in "stalled=true&lost=false", or none if there weren't any.
 pub fn Search.as_query(self) -> Text? {
-  var given = List<Text>()
-  if @longer_than_us is some(limit_us) { given.push("longer_than_us={limit_us}") }
-  if @stalled is some(is_stalled) { given.push("stalled={is_stalled}") }
-  if @lost is some(has_lost) { given.push("lost={has_lost}") }
-  if @rolled_back is some(has_any) { given.push("rolled_back={has_any}") }
+  given = @conditions().map(condition => condition.written)
   if given.is_empty() { none } else { given.join("&") }
 }
 
@@ -55,10 +77,7 @@ pub fn matching(owner: Owner, found: Run, search: Search) -> sql.Rows<Outcomes> 
   }
 
   var rows = access.outcomes(owner, found.id)
-  if search.stalled is some(is_stalled) { rows = rows.where("(stalls > 0) = {is_stalled}") }
-  if search.longer_than_us is some(limit_us) { rows = rows.where("longest_us > {limit_us}") }
-  if search.lost is some(has_lost) { rows = rows.where("(lost_messages > 0) = {has_lost}") }
-  if search.rolled_back is some(has_any) { rows = rows.where("(rollbacks > 0) = {has_any}") }
+  for condition in search.conditions() { rows = rows.where(condition.sql) }
   rows
 }
 
