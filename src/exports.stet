@@ -1,6 +1,8 @@
-// The routes that export runs as CSV, for design reviews.
-import csv
+// The routes that export runs as CSV, for design reviews. A file's columns are the fields of a
+// record, so their names are its headings.
+import csv { Csv }
 import error
+import format { Flat }
 import sql { Row }
 import tasks
 import server/db { Tx }
@@ -12,7 +14,7 @@ import ./access { Runs }
 import ./outcomes { Outcome, Tally }
 import ./parameters { Taken, fields_of }
 import ./results { Search }
-import ./run { Run }
+import ./run { Run, Status }
 import ./runs
 
 const runs_route = "GET /runs.csv"
@@ -32,27 +34,54 @@ pub fn add_routes(edit router: http.Router<Text>) {
   })
 }
 
-const tally_columns: List<Text> = [
-  "swaps", "rejections", "stalls", "collisions", "longest_us", "lost_messages", "rollbacks",
-]
+// Returns a file with a row for each item. Excel needs the byte-order mark, and `sheets.download`
+// would leave it off a sheet for programs.
+fn download<Item, Line: Csv>(
+  name: Str,
+  take sheet: csv.Writer,
+  items: [Item],
+  line_of: fn(Item) -> Line,
+) -> Response {
+  sheet.write_header<Line>()
+  for chunk in items.chunks(100) {
+    if not tasks.yield_now() { fail error.unavailable("the export was interrupted") }
+    for item in chunk {
+      sheet.write_record(line_of(item)) catch _ { panic("each field fits in a cell") }
+    }
+  }
 
-fn write_numbers(edit sheet: csv.Writer, numbers: [Int]) {
-  for number in numbers { sheet.write_cell("{number}") }
+  http.user_file_download(sheets.content_type, name, concat(["\u{feff}", sheet.take_text()]))
 }
 
-fn write_tally(edit sheet: csv.Writer, tally: Tally) {
-  write_numbers(edit sheet, [
-    tally.swaps,
-    tally.rejections,
-    tally.stalls,
-    tally.collisions,
-    tally.longest_us,
-    tally.lost_messages,
-  ])
-  sheet.write_cell(if tally.rollbacks is some(count) { "{count}" } else { "" })
-}
+// ## Runs
 
 data NamedRun is Row { script_name: Text, run: Run }
+
+data RunLine is Csv {
+  script_name: Str,
+  status: Status,
+  script_id: Int,
+  run_id: Int,
+  first_seed: Int,
+  seed_count: Int,
+  seeds_done: Int,
+  stalled_seeds: Int,
+  totals: Flat<Tally>,
+}
+
+fn NamedRun.line(self) -> RunLine {
+  RunLine {
+    script_name: @script_name,
+    status: @run.status(),
+    script_id: @run.script_id.value,
+    run_id: @run.id.value,
+    first_seed: @run.first_seed,
+    seed_count: @run.seed_count,
+    seeds_done: @run.seeds_done,
+    stalled_seeds: @run.stalled_seeds,
+    totals: @run.totals,
+  }
+}
 
 // One row for each of the engineer's runs that matches the filter.
 fn export_runs(engineer: SignedIn<Text>, edit tx: Tx, filter: runs.Filter) -> Response {
@@ -63,30 +92,16 @@ fn export_runs(engineer: SignedIn<Text>, edit tx: Tx, filter: runs.Filter) -> Re
     order by run.id
     """)
 
-  var sheet = csv.Writer.for_people(',', [:words])
-  columns: List<Text> = [
-    "script_name", "status", "script_id", "run_id", "first_seed", "seed_count", "seeds_done",
-    "stalled_seeds",
-  ]
-  sheet.write_row(columns + tally_columns)
-  for named in found {
-    each = named.run
-    sheet.write_cell(named.script_name)
-    sheet.write_cell(each.status().name)
-    write_numbers(edit sheet, [
-      each.script_id.value,
-      each.id.value,
-      each.first_seed,
-      each.seed_count,
-      each.seeds_done,
-      each.stalled_seeds,
-    ])
-    write_tally(edit sheet, each.totals.value)
-    sheet.end_row()
-  }
-
-  sheets.download("runs.csv", sheet)
+  // A sheet for people keeps a script's name from running as a formula.
+  download("runs.csv", csv.Writer.for_people(',', [:words]), found, named => named.line())
 }
+
+// ## Outcomes
+
+data OutcomeLine is Csv { outcome: Flat<Outcome> }
+
+// A file may be renamed or cut up, so each row says what it was filtered by.
+data FilteredLine is Csv { outcome: Flat<Outcome>, filter: Str }
 
 // One row for each seed that matches the search.
 fn export_outcomes(
@@ -103,28 +118,17 @@ fn export_outcomes(
   }
 
   rows = results.matching(engineer.owner(), found, search)
-
-  // A file may be renamed or cut up, so each row says what it was filtered by.
-  filter = search.as_query()
+  matches = tx.all<Outcome>("select * from {rows} order by seed")
+  stem = "run-{found.id.value}-outcomes"
 
   // A sheet for people would put the filter in quotes. No cell here is text that anyone typed.
-  var sheet = csv.Writer.for_programs(',')
-  var columns: List<Text> = ["seed", "final_host"]
-  columns += tally_columns
-  if filter is not none { columns.push("filter") }
-  sheet.write_row(columns)
-  for outcome in tx.all<Outcome>("select * from {rows} order by seed") {
-    if not tasks.yield_now() { fail error.unavailable("the export was interrupted") }
-    sheet.write_cell("{outcome.seed}")
-    sheet.write_cell(outcome.final_host.name)
-    write_tally(edit sheet, outcome.tally.value)
-    if filter is some(query) { sheet.write_cell(query) }
-    sheet.end_row()
+  sheet = csv.Writer.for_programs(',')
+  if search.as_query() is some(filter) {
+    download("{stem}-filtered.csv", sheet, matches, each => FilteredLine {
+      outcome: Flat(each),
+      filter,
+    })
+  } else {
+    download("{stem}.csv", sheet, matches, each => OutcomeLine { outcome: Flat(each) })
   }
-
-  suffix = if filter is none { "" } else { "-filtered" }
-  name = "run-{found.id.value}-outcomes{suffix}.csv"
-
-  // `sheets.download` only gives a sheet for people its byte-order mark.
-  http.user_file_download(sheets.content_type, name, concat(["\u{feff}", sheet.take_text()]))
 }
