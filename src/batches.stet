@@ -11,6 +11,7 @@ import server/jobs
 import server/jobs_sql
 import server/row_ids { Id }
 import ./access { Locked, Runs }
+import ./older_copies
 import ./outcomes { Outcome }
 import ./run { Run }
 import ./script { Script }
@@ -23,30 +24,14 @@ pub const batch_size = 500
 // some tens of milliseconds of work.
 const batch_events = 500_000
 
-data NextBatch { run_id: Id<Runs> }
-NextBatch is Json { is_saved = true }
+pub data NextBatch { run_id: Id<Runs> }
+pub NextBatch is Json { is_saved = true }
 
 data Batches {}
 
-// A copy that can't save a batch would take its job again and again, and each failure would put the
-// job off for longer. So older copies don't know this name. Change it when a script gains a field.
 Batches is jobs_sql.Queue<Owner> {
-  name = "batches_with_minimums"
+  name = older_copies.queue_name
   Value = NextBatch
-}
-
-// The jobs that older builds have queued. A run leaves this queue once we've played a batch of it.
-data OlderBatches {}
-
-OlderBatches is jobs_sql.Queue<Owner> {
-  name = "batches"
-  Value = NextBatch
-}
-
-// Tells the database what this build makes of a script, so that it refuses to start a run or save a
-// batch if that leaves out a field (run_rules.stet). It lasts until the transaction ends.
-pub fn declare_script(edit tx: Tx, as_read: Script) {
-  tx.execute("select set_config('lab.script_as_read', {json.encode(as_read)}, true)")
 }
 
 pub fn queue_next(edit tx: Tx, engineer: Locked, run_id: Id<Runs>) {
@@ -58,9 +43,11 @@ pub fn queue_next(edit tx: Tx, engineer: Locked, run_id: Id<Runs>) {
 // work is all computing, so more at once would only slow down requests.
 const options = jobs.Options { give_up: :not_ever, max_concurrent: 2 }
 
-pub fn work() { Batches {}.run(:exact, play, save, options) }
+pub fn work() { work_on(Batches {}) }
 
-pub fn work_for_older_builds() { OlderBatches {}.run(:exact, play, save, options) }
+pub fn work_on<Jobs: jobs_sql.Queue<Owner> of NextBatch>(queue: Jobs) {
+  queue.run(:exact, play, save, options)
+}
 
 // Returns the run and its script, or none if they've been deleted.
 fn look_up(owner: Owner, run_id: Id<Runs>) -> (Run, Script)? {
@@ -122,7 +109,7 @@ fn play_next_seeds(found: Run, given: Script) -> List<Outcome> {
 fn save(engineer: Locked, edit tx: Tx, batch: NextBatch, answer: Played?) {
   played = answer else return
   before = tx.find<Run>(engineer.runs(), batch.run_id) else return
-  declare_script(edit tx, played.script)
+  older_copies.declare_script(edit tx, played.script)
   var after = copy before
   recorded = played.outcomes.map(outcome => before.as_recorded(outcome))
   for outcome in recorded { after.add(outcome) }

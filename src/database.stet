@@ -4,6 +4,7 @@ import server/idempotency_sql
 import server/jobs_sql
 import server/members_sql
 import server/session_sql
+import ./older_copies
 import ./run_rules
 
 pub const accounts: members_sql.Accounts = members_sql.Accounts {}
@@ -88,19 +89,13 @@ pub Migrations is db.Schema {
     run_rules.adds_up_with_losses,
     db.step("count_rollbacks", "alter table run alter rollbacks set default 0").block_rollback(),
     run_rules.starts_counting,
-    min_backoff,
-
-    // This stops an older build that's already serving from saving such outcomes.
-    run_rules.knows_its_script,
+    older_copies.start_only_with_minimums,
+    older_copies.knows_its_script,
   ]
 }
 
-// These two have names so that a test can start from the database as it was before them.
+// This has a name so that a test can start from the database as it was before it.
 pub const add_outcome_losses: db.Step = db.step(
   "add_outcome_losses",
   "alter table outcome add lost_messages integer not null default 0, add rollbacks integer",
 )
-
-// No table changes, but an older build would play a script without its shortest back-offs, and
-// save outcomes that its traces don't show. So it must not start.
-pub const min_backoff: db.Step = db.step("min_backoff", "select 1 as min_backoff").block_rollback()

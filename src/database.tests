@@ -100,12 +100,17 @@ const clash_before_minimums = """
   """
 
 test "an old script shows shortest back-offs of 0, and has the totals that it had" {
-  with_older_database(min_backoff, clash_before_minimums, [], engineer => {
-    saved = engineer.get("/scripts/1")
-    for side in Side.all {
-      expect saved.int_at("script.{side.name}.min_backoff_us") == 0
-    }
+  with_older_database(
+    older_copies.start_only_with_minimums,
+    clash_before_minimums,
+    [],
+    engineer => {
+      saved = engineer.get("/scripts/1")
+      for side in Side.all {
+        expect saved.int_at("script.{side.name}.min_backoff_us") == 0
+      }
 
-    expect_totals(play_run(engineer, 1, 5000), clash_totals)
-  })
+      expect_totals(play_run(engineer, 1, 5000), clash_totals)
+    },
+  )
 }

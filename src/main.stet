@@ -15,6 +15,7 @@ import ./accounts
 import ./batches
 import ./database
 import ./exports
+import ./older_copies
 import ./parameters
 import ./results
 import ./runs
@@ -29,7 +30,7 @@ fn add_routes(edit router: http.Router<Text>) {
   results.add_routes(edit router)
   exports.add_routes(edit router)
   router.background(batches.work)
-  router.background(batches.work_for_older_builds)
+  router.background(older_copies.work_on_their_batches)
   kept_replies.delete_when_expired(edit router)
   router.health("/healthz", () => true)
 }

@@ -1,4 +1,4 @@
-// Copies of different ages on one database. slow/older_copy.py tries these with a real older build.
+// slow/older_copy.py tries these with a real older build.
 import json
 import sql
 import server/scenarios { TestClient, wait }
@@ -8,7 +8,6 @@ import ./lab {
   add_script, broken_rule, expect_totals, join, post_run, queue_old_run, slow_clash,
   slow_clash_totals, when_done, with_older_database, with_server,
 }
-import ./run_rules
 
 with lab
 
@@ -16,7 +15,7 @@ with lab
 fn with_unplayed_run(saved: Str, scene: fn(TestClient)) {
   run: Sql =
     "insert into run (member_id, script_id, first_seed, seed_count) values ('old', 1, 0, 5000)"
-  with_older_database(run_rules.knows_its_script, saved, [run], scene)
+  with_older_database(knows_its_script, saved, [run], scene)
 }
 
 // What a copy that has never heard of `min_backoff_us` saves for seed 0 of any variant of `clash`.

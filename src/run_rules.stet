@@ -143,35 +143,3 @@ pub const adds_up_with_losses: db.Step = db.step(
     end $$
     """,
 )
-
-// ## Copies of different ages
-
-// A build skips any of a script's fields that it doesn't know, and so would play another script. To
-// add a run or outcomes, a transaction has to show the script as its build read it, with all that's
-// saved (`batches.declare_script`). A build from before this rule shows nothing, and may not know
-// of `min_backoff_us`, so it's taken to have read 0 for those. If such a build may still be serving
-// when a script gains another field, replace this to cover that too.
-//
-// It's a plain trigger because a db_rules rule can't read a setting.
-pub const knows_its_script: db.Step = db.step(
-  "run_knows_its_script",
-  """
-    create function check_script_as_read() returns trigger language plpgsql
-    set enable_seqscan = off as $$
-    declare
-      saved jsonb := (select script.script from script where id = new.script_id);
-      as_read jsonb := coalesce(
-        nullif(current_setting('lab.script_as_read', true), '')::jsonb,
-        jsonb_set(jsonb_set(saved, array['a', 'min_backoff_us'], '0'),
-          array['b', 'min_backoff_us'], '0'));
-    begin
-      if not as_read @> saved then
-        raise check_violation using constraint = 'run_knows_its_script',
-          message = 'the transaction would break the rule run_knows_its_script';
-      end if;
-      return null;
-    end $$;
-    create trigger run_knows_its_script after insert or update of seeds_done on run
-    for each row execute function check_script_as_read()
-    """,
-)

@@ -12,6 +12,7 @@ import server/row_ids { Id }
 import server/verbs { Verbs }
 import ./access { Locked, Runs, Scripts }
 import ./batches
+import ./older_copies
 import ./parameters { Taken, fields_of }
 import ./run { Run, Status }
 import ./scripts
@@ -52,7 +53,7 @@ fn start(engineer: Locked, edit tx: Tx, id: Id<Scripts>, new: NewRun) -> Accepte
   _ = error.check_field("seed_count", last_seed, "goes past the largest seed")
   saved = scripts.find(edit tx, engineer.owner, id)
   check_quota(edit tx, engineer, new.seed_count)
-  batches.declare_script(edit tx, saved.script.value)
+  older_copies.declare_script(edit tx, saved.script.value)
   started = row.required(tx.execute_one<Run>("""
     insert into {engineer.runs()} (script_id, first_seed, seed_count)
     values ({saved.id}, {new.first_seed}, {new.seed_count}) returning *

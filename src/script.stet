@@ -1,4 +1,5 @@
 // What an engineer submits: how each peer behaves, and how they back off. Times are microseconds.
+// Before you add a field, read older_copies.stet.
 import json { Json }
 import sql
 
