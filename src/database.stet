@@ -70,7 +70,7 @@ pub Migrations is db.Schema {
     run_rules.outcome_is_final.ignorable(),
     run_rules.script_is_final.ignorable(),
     run_rules.keeps_its_seeds.ignorable(),
-    run_rules.adds_up.ignorable(),
+    run_rules.first_adds_up.ignorable(),
     run_rules.counts_its_outcomes.ignorable(),
 
     // A run is deleted with its script, and that with its account. This key made a batch wait for

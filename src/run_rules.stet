@@ -2,9 +2,11 @@
 //
 // A run starts empty, its outcomes are never changed, and each commit has to add to its totals just
 // what it adds to its outcomes. So no check has to read more than the new batch. These are
-// migrations: to change one, add a step that replaces it.
+// migrations: to change one, add a step that replaces it. older_copies.stet has one more rule.
 import server/db
 import server/db_rules
+
+// ## Rules about one row
 
 pub const starts_empty: db.Step = db_rules.on_insert(
   "run_starts_empty",
@@ -14,6 +16,9 @@ pub const starts_empty: db.Step = db_rules.on_insert(
       new.longest_us) = (0, 0, 0, 0, 0, 0, 0)
     """,
 )
+
+pub const starts_counting: db.Step =
+  db_rules.on_insert("run_starts_counting", "run", "(new.lost_messages, new.rollbacks) = (0, 0)")
 
 pub const outcome_is_final: db.Step = db_rules.on_update("outcome_is_final", "outcome", "false")
 
@@ -28,15 +33,18 @@ pub const keeps_its_seeds: db.Step = db_rules.on_update(
     """,
 )
 
-// The rest are plain triggers, which run once for a batch. A db_rules rule that reads `outcome`
-// runs for each of its rows, which made a run 2 to 5 times as slow, and a deletion 10 times.
+// ## Rules about a whole batch
+// These are plain triggers, which run once for a batch. A db_rules rule that reads `outcome` runs
+// for each of its rows, which made a run 2 to 5 times as slow, and a deletion 10 times.
 
 // At the commit, the outcomes past the old `seeds_done` have to be exactly the newly counted seeds.
-// No seed can be there twice, so if there are enough and none is too large, none is missing.
-pub const adds_up: db.Step = db.step(
-  "run_adds_up",
+// No seed can be there twice, so if there are enough and none is too large, none is missing. If a
+// run's rollbacks are null, they stay so, and so are all of its outcomes'. Otherwise none of those
+// is.
+pub const adds_up_with_losses: db.Step = db.step(
+  "run_adds_up_with_losses",
   """
-    create function check_run_adds_up() returns trigger language plpgsql
+    create or replace function check_run_adds_up() returns trigger language plpgsql
     set enable_seqscan = off as $$
     begin
       if exists (
@@ -44,6 +52,8 @@ pub const adds_up: db.Step = db.step(
           select count(*) as seeds, count(*) filter (where stalls > 0) as stalled_seeds,
             coalesce(sum(swaps), 0) as swaps, coalesce(sum(rejections), 0) as rejections,
             coalesce(sum(stalls), 0) as stalls, coalesce(sum(collisions), 0) as collisions,
+            coalesce(sum(lost_messages), 0) as lost_messages,
+            coalesce(sum(rollbacks), 0) as rollbacks, count(rollbacks) as counted_seeds,
             max(longest_us) as longest_us, max(seed) as last_seed
           from outcome where run_id = old.id and seed >= old.first_seed + old.seeds_done) added
         where run.id = old.id and (
@@ -54,19 +64,20 @@ pub const adds_up: db.Step = db.step(
           or run.rejections <> old.rejections + added.rejections
           or run.stalls <> old.stalls + added.stalls
           or run.collisions <> old.collisions + added.collisions
-          or run.longest_us <> greatest(old.longest_us, added.longest_us))
+          or run.longest_us <> greatest(old.longest_us, added.longest_us)
+          or run.lost_messages <> old.lost_messages + added.lost_messages
+          or run.rollbacks is distinct from old.rollbacks + added.rollbacks
+          or added.counted_seeds <> case when old.rollbacks is null then 0 else added.seeds end)
       ) then
         raise check_violation using constraint = 'run_adds_up',
           message = 'the transaction would break the rule run_adds_up';
       end if;
       return null;
-    end $$;
-    create constraint trigger run_adds_up after update on run deferrable initially deferred
-    for each row execute function check_run_adds_up()
+    end $$
     """,
 )
 
-// Adding outcomes updates their run, so that `adds_up` is checked even if nothing else does.
+// Adding outcomes updates their run, so that its totals are checked even if nothing else does.
 // They can only be deleted along with it.
 pub const counts_its_outcomes: db.Step = db.step(
   "run_counts_its_outcomes",
@@ -101,17 +112,13 @@ pub const counts_its_outcomes: db.Step = db.step(
     """,
 )
 
-// ## Lost messages and rollbacks
+// ## Replaced, but kept because it has run
 
-pub const starts_counting: db.Step =
-  db_rules.on_insert("run_starts_counting", "run", "(new.lost_messages, new.rollbacks) = (0, 0)")
-
-// This replaces the check in `adds_up`, to cover both counts. If a run's rollbacks are null, they
-// stay so, and so are all of its outcomes'. Otherwise none of those is.
-pub const adds_up_with_losses: db.Step = db.step(
-  "run_adds_up_with_losses",
+// Its trigger is still in use, but now calls the function in `adds_up_with_losses`.
+pub const first_adds_up: db.Step = db.step(
+  "run_adds_up",
   """
-    create or replace function check_run_adds_up() returns trigger language plpgsql
+    create function check_run_adds_up() returns trigger language plpgsql
     set enable_seqscan = off as $$
     begin
       if exists (
@@ -119,8 +126,6 @@ pub const adds_up_with_losses: db.Step = db.step(
           select count(*) as seeds, count(*) filter (where stalls > 0) as stalled_seeds,
             coalesce(sum(swaps), 0) as swaps, coalesce(sum(rejections), 0) as rejections,
             coalesce(sum(stalls), 0) as stalls, coalesce(sum(collisions), 0) as collisions,
-            coalesce(sum(lost_messages), 0) as lost_messages,
-            coalesce(sum(rollbacks), 0) as rollbacks, count(rollbacks) as counted_seeds,
             max(longest_us) as longest_us, max(seed) as last_seed
           from outcome where run_id = old.id and seed >= old.first_seed + old.seeds_done) added
         where run.id = old.id and (
@@ -131,15 +136,14 @@ pub const adds_up_with_losses: db.Step = db.step(
           or run.rejections <> old.rejections + added.rejections
           or run.stalls <> old.stalls + added.stalls
           or run.collisions <> old.collisions + added.collisions
-          or run.longest_us <> greatest(old.longest_us, added.longest_us)
-          or run.lost_messages <> old.lost_messages + added.lost_messages
-          or run.rollbacks is distinct from old.rollbacks + added.rollbacks
-          or added.counted_seeds <> case when old.rollbacks is null then 0 else added.seeds end)
+          or run.longest_us <> greatest(old.longest_us, added.longest_us))
       ) then
         raise check_violation using constraint = 'run_adds_up',
           message = 'the transaction would break the rule run_adds_up';
       end if;
       return null;
-    end $$
+    end $$;
+    create constraint trigger run_adds_up after update on run deferrable initially deferred
+    for each row execute function check_run_adds_up()
     """,
 )
