@@ -2,18 +2,18 @@
 import json
 import ./helpers { clash, events_of, tally_of, told }
 import ./outcomes { Tally }
-import ./script { Backoff, PeerScript, Script }
+import ./script { Backoff, Draft, PeerScript, Script }
 import ./traces
 
 fn only_a_asks() -> Script {
-  Script { ..clash, b: PeerScript { ..clash.b, asks_at_us: [] } }
+  Draft { ..clash, b: PeerScript { ..clash.b, asks_at_us: [] } }
 }
 
 // ## Ask jitter
 
 test "a late ask collides just when it's still on the link as the other asks" {
   a = PeerScript { asks_at_us: [0], ask_jitter_us: 199, link_delay_us: 500, timeout_us: 100_000 }
-  given = Script { ..clash, a, b: PeerScript { ..a, asks_at_us: [600], ask_jitter_us: 0 } }
+  given = Draft { ..clash, a, b: PeerScript { ..a, asks_at_us: [600], ask_jitter_us: 0 } }
   var collided = 0, seen = Set<Int>()
   for seed in 0..20_000 {
     due_us = events_of(given, seed)[0].due_us else panic("a has jitter")
@@ -186,7 +186,7 @@ fn noisy_clash() -> Script {
     loss_per_million: Loss { request: 100_000, accept: 100_000, confirm: 100_000 },
   }
 
-  Script { ..clash, a: peer, b: peer }
+  Draft { ..clash, a: peer, b: peer }
 }
 
 // Each delay, by its negotiation, its peer and its collision.
@@ -207,7 +207,7 @@ test "jitter and loss don't change which back-off delays a seed draws" {
   peer = PeerScript { ..clash.a, asks_at_us: [0, 1000, 2000] }
   var compared = 0
   for seed in 0..500 {
-    without = backoffs_drawn(Script { ..clash, a: peer, b: peer }, seed)
+    without = backoffs_drawn(Draft { ..clash, a: peer, b: peer }, seed)
     for key, delay_us in backoffs_drawn(noisy_clash(), seed) {
       expect delay_us == (without.get(key) else continue)
       compared += 1

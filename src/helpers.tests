@@ -1,11 +1,11 @@
 // Shared by the simulator's tests.
 import ./outcomes { Tally }
-import ./script { Backoff, PeerScript, Script }
+import ./script { Backoff, Draft, PeerScript, Script }
 import ./timeline { Action, Event }
 import ./traces
 
 // Nobody asks. A message from a takes 10 us, and one from b takes 20.
-pub const quiet = Script {
+pub const quiet: Script = Draft {
   a: PeerScript { link_delay_us: 10, timeout_us: 1000 },
   b: PeerScript { link_delay_us: 20, timeout_us: 1000 },
   backoff: Backoff { first_window_us: 16, max_window_us: 256 },
@@ -37,7 +37,7 @@ pub fn told(events: [Event]) -> List<Text> {
 }
 
 // Both ask at once, and the timeout is tight enough that some seeds stall.
-pub const clash = Script {
+pub const clash: Script = Draft {
   a: PeerScript { asks_at_us: [0], link_delay_us: 10, timeout_us: 200 },
   b: PeerScript { asks_at_us: [0], link_delay_us: 20, timeout_us: 200 },
   backoff: Backoff { first_window_us: 16, max_window_us: 256 },

@@ -13,7 +13,7 @@ import ./database
 import ./helpers { clash }
 import ./main
 import ./outcomes { Outcome, Tally }
-import ./script { Backoff, PeerScript, Script }
+import ./script { Backoff, Draft, PeerScript, Script }
 
 pub fn with_server(scene: fn()) { test_db.run(main.main, database.Migrations.steps, scene) }
 
@@ -51,7 +51,7 @@ pub fn change_password(client: TestClient, current: Str, wanted: Str = fresh_pas
 
 // ## Scripts
 
-pub const slow_clash = Script {
+pub const slow_clash: Script = Draft {
   ..clash,
   a: PeerScript { ..clash.a, min_backoff_us: 12 },
   b: PeerScript { ..clash.b, min_backoff_us: 12 },

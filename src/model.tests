@@ -5,7 +5,7 @@ import format { Flat }
 import random { Rng }
 import ./dice { Dice }
 import ./roles { Role, Roles }
-import ./script { Answer, Answers, AskTimes, Backoff, Loss, PeerScript, Script, Side }
+import ./script { Answer, Answers, AskTimes, Backoff, Draft, Loss, PeerScript, Script, Side }
 import ./timeline { Action, Event }
 import ./traces { Seed }
 import ./waits { Wait }
@@ -193,7 +193,7 @@ fn some_peer(edit rng: Rng) -> PeerScript {
 
 fn some_script(edit rng: Rng) -> Script {
   first_window_us = rng.between(1, 6)
-  Script {
+  Draft {
     first_host: Side.all[rng.below(2)],
     a: some_peer(edit rng),
     b: some_peer(edit rng),

@@ -6,7 +6,7 @@ import sha256 { Sha256 }
 import ./dice { Dice }
 import ./helpers { clash, told }
 import ./outcomes
-import ./script { Answer, Backoff, Loss, Micros, PeerScript, Script, Side }
+import ./script { Answer, Backoff, Draft, Loss, Micros, PeerScript, Script, Side }
 import ./traces { Seed }
 
 const hour_us = 3_600_000_000
@@ -15,7 +15,7 @@ const largest_seed = 999_999_999_999_999
 // Both peers ask at once, and have an hour to settle it.
 fn with_windows(first_window_us: Int, max_window_us: Int, asks: Size = 1) -> Script {
   peer = PeerScript { ..clash.a, asks_at_us: List.filled(asks, Micros(0)), timeout_us: hour_us }
-  Script { a: peer, b: peer, backoff: Backoff { first_window_us, max_window_us } }
+  Draft { a: peer, b: peer, backoff: Backoff { first_window_us, max_window_us } }
 }
 
 fn last_backoffs(given: Script, seed: Seed) -> List<Text> {
@@ -71,7 +71,7 @@ fn some_peer(edit dice: Dice, scale_us: Int) -> PeerScript {
 fn some_script(edit dice: Dice) -> Script {
   scale_us = hour_us >> dice.below(26)
   first_window_us = 1 + dice.below(scale_us / 64)
-  Script {
+  Draft {
     first_host: Side.all[dice.below(2)],
     a: some_peer(edit dice, scale_us),
     b: some_peer(edit dice, scale_us),

@@ -76,19 +76,28 @@ pub data Backoff {
 
 // Whether each of the peer's back-offs can be as long as its minimum and still within its window.
 // The first window is the smallest, and it takes two askers and a retry to have a back-off at all.
-pub fn minimum_fits(peer: PeerScript, other: PeerScript, backoff: Backoff) -> Bool {
+fn minimum_fits(peer: PeerScript, other: PeerScript, backoff: Backoff) -> Bool {
   peer.min_backoff_us < backoff.first_window_us
     or peer.asks_at_us.is_empty()
     or other.asks_at_us.is_empty()
     or backoff.max_retries == 0
 }
 
-pub data Script { first_host: Side = :a, a: PeerScript, b: PeerScript, backoff: Backoff }
-  where minimum_fits(a, b, backoff) and minimum_fits(b, a, backoff),
-    "min_backoff_us must be less than backoff.first_window_us"
+// A script as it's sent. It's a Script if its minimums fit.
+pub data Draft is Json { first_host: Side = :a, a: PeerScript, b: PeerScript, backoff: Backoff }
+
+// The first peer whose minimum doesn't fit, or none if both do.
+pub fn Draft.peer_at_fault(self) -> Side? {
+  if not minimum_fits(@a, @b, @backoff) { return :a }
+  if not minimum_fits(@b, @a, @backoff) { return :b }
+  none
+}
+
+pub type Script = Draft
+  where it.peer_at_fault() is none, "min_backoff_us must be less than backoff.first_window_us"
 
 pub Script is Json { is_saved = true }
 
-pub fn Script.peer(self, side: Side) -> read PeerScript {
+pub fn Draft.peer(self, side: Side) -> read PeerScript {
   if side is :a { @a } else { @b }
 }

@@ -13,7 +13,7 @@ import ./access { Locked, Scripts }
 import ./negotiation { Negotiation }
 import ./outcomes { Outcome }
 import ./parameters { Taken, fields_of }
-import ./script { Backoff, PeerScript, Script, Side, minimum_fits }
+import ./script { Draft, Script }
 import ./traces { Seed }
 
 const max_scripts_per_engineer = 1000
@@ -33,18 +33,10 @@ pub fn add_routes(edit router: http.Router<Text>) {
 type Name = Text where 1 <= it.char_count() <= 100
 data NewScript is Json { name: Name, script: Draft }
 
-// A script as it's sent. Reading it as a Script would refuse the same ones, but couldn't say which
-// peer's field is at fault.
-data Draft { first_host: Side = :a, a: PeerScript, b: PeerScript, backoff: Backoff }
-
-fn Draft.checked(self) -> Script {
-  if not minimum_fits(@a, @b, @backoff) { fail minimum_too_long(:a) }
-  if not minimum_fits(@b, @a, @backoff) { fail minimum_too_long(:b) }
-  Script { first_host: @first_host, a: @a, b: @b, backoff: @backoff }
-}
-
-fn minimum_too_long(side: Side) -> error.Error {
-  error.with_field(
+// Reading the body as a Script would refuse the same ones, but couldn't name the peer's field.
+fn checked(draft: Draft) -> Script {
+  side = draft.peer_at_fault() else return draft
+  fail error.with_field(
     error.bad_request("must be less than backoff.first_window_us"),
     "script.{side.name}.min_backoff_us",
   )
@@ -63,7 +55,7 @@ pub fn find(edit tx: Tx, owner: Owner, id: Id<Scripts>) -> SavedScript {
 }
 
 fn add(engineer: Locked, edit tx: Tx, new: NewScript) -> Created<SavedScript> {
-  given = new.script.checked()
+  given = checked(new.script)
   scripts = engineer.scripts()
   if row.required(tx.one<Int>("select count(*) from {scripts}")) >= max_scripts_per_engineer {
     fail error.conflict(

@@ -2,6 +2,7 @@ import tasks
 import server/scenarios { Reply, TestClient, anonymous, kill, start }
 import ./helpers { clash }
 import ./lab { add_script, expect_refused, join, post_script, run_sql, with_server }
+import ./script { Backoff, PeerScript, Side }
 
 with lab
 
@@ -131,7 +132,7 @@ test "a saved script shows its shortest back-offs, which default to 0" {
     expect saved.int_at("script.b.min_backoff_us") == 15
     expect saved.text_at("script.first_host") == "a"
 
-    var given = Script { ..clash, first_host: :b }
+    var given = Draft { ..clash, first_host: :b }
     given.a.min_backoff_us = 15
     id = add_script(ann, "slow", given)
     expect json.decode<Script>(ann.get("/scripts/{id}").json_at("script")) == given
@@ -164,9 +165,9 @@ test "if both shortest back-offs outlast the first window, a's is named" {
 
 test "a shortest back-off of up to an hour is taken if the script rules out back-offs" {
   calm = each(
-    Script { ..clash, a: PeerScript { ..clash.a, asks_at_us: [] } },
-    Script { ..clash, b: PeerScript { ..clash.b, asks_at_us: [] } },
-    Script { ..clash, backoff: Backoff { ..clash.backoff, max_retries: 0 } },
+    Draft { ..clash, a: PeerScript { ..clash.a, asks_at_us: [] } },
+    Draft { ..clash, b: PeerScript { ..clash.b, asks_at_us: [] } },
+    Draft { ..clash, backoff: Backoff { ..clash.backoff, max_retries: 0 } },
   )
 
   with_server(() => {

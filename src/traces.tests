@@ -1,4 +1,5 @@
 import ./helpers { quiet, told }
+import ./script { Draft }
 
 const a_is_host = Roles { a: :host, b: :device }
 const b_is_host = Roles { a: :device, b: :host }
@@ -11,7 +12,7 @@ fn asking(a_at: [Int], b_at: [Int]) -> Script {
 }
 
 test "if nobody asks, the first host stays" {
-  expect play(Script { ..quiet, first_host: :b }, 0)
+  expect play(Draft { ..quiet, first_host: :b }, 0)
     == Trace { seed: 0, negotiations: [], final_roles: b_is_host }
 }
 
@@ -82,7 +83,7 @@ test "the longest times and the most retries don't overflow" {
     max_retries: 100,
   }
 
-  trace = play(Script { a: peer, b: peer, backoff }, 999_999_999_999_999)
+  trace = play(Draft { a: peer, b: peer, backoff }, 999_999_999_999_999)
   expect trace.negotiations.size >= 100
     and trace.negotiations.all(done => done.ending is :timed_out)
 }
