@@ -7,7 +7,7 @@ import ./protocol {
   retry_due_us, all_arrive_by, keeps_to_link, losses_in, keeps_to_minimums,
 }
 import ./roles { Roles }
-import ./script { Micros, PeerScript, Script, Side, latest_end_us, latest_start_us }
+import ./script { PeerScript, Script, Side, latest_end_us, latest_start_us }
 import ./timeline { Event, Timeline, has_asked, is_open }
 
 pub type AskTime = Int where 0 <= it <= latest_start_us
@@ -62,6 +62,8 @@ spec fn asks_as_wanted(events: [Event], side: Side, entrant: Entrant) -> Bool {
   entrant.asks_at_us is not none or not has_asked(events, side)
 }
 
+// A peer whose script has no asks never asks. That's what keeps a back-off within its window, since
+// such a script may have minimums that are longer than any window (`minimum_fits` in script.stet).
 pub spec fn enters_by_script(entrant: Entrant, peer: PeerScript) -> Bool {
   entrant.asks_at_us is none or peer.asks_at_us.size > 0
 }
@@ -214,7 +216,7 @@ pub fn contend(
       if sent is some(arrives_us) { receiver.arrivals.push_back(arrives_us) }
     } else if peer.request is :unanswered {
       peer.arrivals.pop_front()
-      peer.collide(at_us, roles, script.peer(side).min_backoff_us, edit timeline)
+      peer.collide(script, at_us, roles, edit timeline)
     } else {
       timeline.add(at_us, side, :heard_request, roles)
       return Heard { by: side, at_us }
@@ -222,19 +224,14 @@ pub fn contend(
   }
 }
 
-fn Peer.collide(
-  edit self,
-  at_us: Int,
-  roles: Roles,
-  min_backoff_us: Micros,
-  edit timeline: Timeline,
-) {
-  proved require at_us <= latest_end_us
-  proved require min_backoff_us < timeline.backoff.first_window_us
-    or timeline.backoff.max_retries == 0
+fn Peer.collide(edit self, script: Script, at_us: Int, roles: Roles, edit timeline: Timeline) {
+  proved require at_us <= latest_end_us and timeline.backoff == script.backoff
+
+  // It takes two askers to collide, so the script's minimums fit if there's a retry.
+  proved require script.a.asks_at_us.size > 0 and script.b.asks_at_us.size > 0
 
   if timeline.backoffs_by(@side) < timeline.backoff.max_retries {
-    @request = :to_send(at_us + timeline.back_off(at_us, @side, roles, min_backoff_us, edit @rng))
+    @request = :to_send(at_us + timeline.back_off(script, at_us, @side, roles, edit @rng))
   } else {
     @request = :nothing
     timeline.add(at_us, @side, :gave_up, roles)

@@ -5,7 +5,7 @@ import random { Rng }
 import ./draws { Message, Noise }
 import ./protocol { arrival_us, shows_right_fate }
 import ./roles { Roles }
-import ./script { Backoff, Micros, Script, Side, latest_end_us }
+import ./script { Backoff, Script, Side, latest_end_us }
 import ./waits { Wait, is_in_window }
 
 pub type Action =
@@ -147,15 +147,15 @@ pub fn Timeline.send(
 // Draws and records the peer's next back-off, and returns its delay.
 pub fn Timeline.back_off(
   edit self,
+  script: Script,
   at_us: Int,
   peer: Side,
   roles: Roles,
-  min_us: Micros,
   edit rng: Rng,
 ) -> Int {
-  proved require min_us < @backoff.first_window_us
+  proved require script.peer(peer).min_backoff_us < @backoff.first_window_us
 
-  wait = waits.draw(@backoff, min_us, @backoffs_by(peer) + 1, edit rng)
+  wait = waits.draw(@backoff, script.peer(peer).min_backoff_us, @backoffs_by(peer) + 1, edit rng)
   @events.push(Event { at_us, peer, action: Flat(:backed_off(wait)), roles })
   if peer is :a { @backoffs_by_a += 1 } else { @backoffs_by_b += 1 }
   wait.delay_us

@@ -18,12 +18,12 @@ pub spec fn is_in_window(wait: Wait, backoff: Backoff) -> Bool {
     and 0 <= wait.delay_us < wait.window_us
 }
 
-// A draw that's less than `min_us` is raised to that, and isn't made again.
-pub fn draw(backoff: Backoff, min_us: Micros, collision: Int, edit rng: Rng) -> Wait {
+// A draw that's less than `min_backoff_us` is raised to that, and isn't made again.
+pub fn draw(backoff: Backoff, min_backoff_us: Micros, collision: Int, edit rng: Rng) -> Wait {
   require collision >= 1
-  proved require min_us < backoff.first_window_us
+  proved require min_backoff_us < backoff.first_window_us
   claim result.collision == collision and is_in_window(result, backoff)
-  claim min_us <= result.delay_us < backoff.max_window_us
+  claim min_backoff_us <= result.delay_us < backoff.max_window_us
 
   var window_us: Int = backoff.first_window_us
   for nth in 1..collision {
@@ -32,5 +32,5 @@ pub fn draw(backoff: Backoff, min_us: Micros, collision: Int, edit rng: Rng) -> 
     window_us = min(2 * window_us, backoff.max_window_us)
   }
 
-  Wait { collision, window_us, delay_us: max(rng.below(window_us), min_us) }
+  Wait { collision, window_us, delay_us: max(rng.below(window_us), min_backoff_us) }
 }
