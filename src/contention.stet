@@ -2,9 +2,8 @@
 import random { Rng }
 import ./draws { Noise }
 import ./protocol {
-  is_contending, keeps_to_handshake, keeps_to_roles, arrivals_due_us, is_quiet, is_unanswered,
-  keeps_to_delays, last_by, meets_each_request, no_arrival_is_overdue, no_retry_is_overdue,
-  retry_due_us, all_arrive_by, keeps_to_link, losses_in, keeps_to_minimums,
+  all_arrive_by, arrivals_due_us, is_contending, is_quiet, is_unanswered, keeps_to_protocol,
+  last_by, losses_in, no_arrival_is_overdue, no_retry_is_overdue, retry_due_us,
 }
 import ./roles { Roles }
 import ./script { PeerScript, Script, Side, latest_end_us, latest_start_us }
@@ -134,8 +133,7 @@ pub fn contend(
     has_asked(timeline.events, :a) or has_asked(timeline.events, :b)
   }
 
-  claim keeps_to_delays(timeline.events) and keeps_to_minimums(timeline.events, script)
-  claim meets_each_request(timeline.events, script)
+  claim keeps_to_protocol(timeline.events, script, roles)
   claim if result is not none {
     is_quiet(timeline.events, script)
   } else {
@@ -143,9 +141,7 @@ pub fn contend(
       and no_arrival_is_overdue(timeline.events, deadline_us, script)
   }
 
-  claim keeps_to_roles(timeline.events, roles) and keeps_to_handshake(timeline.events, script)
   claim every event in timeline.events { event.roles == roles and event.at_us < deadline_us }
-  claim keeps_to_link(timeline.events, script)
   claim if result is some(heard) {
     losses_in(timeline.events) == 0
       and all_arrive_by(timeline.events, :a, heard.at_us, script)
@@ -173,16 +169,12 @@ pub fn contend(
     invariant a.side == :a and b.side == :b and timeline.backoff == script.backoff
     invariant is_as_shown(a, timeline.events, script)
     invariant is_as_shown(b, timeline.events, script)
-    invariant keeps_to_delays(timeline.events) and keeps_to_minimums(timeline.events, script)
-    invariant meets_each_request(timeline.events, script)
-    invariant keeps_to_roles(timeline.events, roles)
-    invariant keeps_to_handshake(timeline.events, script)
+    invariant keeps_to_protocol(timeline.events, script, roles)
     invariant every event in timeline.events { event.roles == roles and event.at_us < deadline_us }
     invariant if timeline.events.last() is some(last) {
       is_up_to_date(a, last.at_us, script.b) and is_up_to_date(b, last.at_us, script.a)
     }
 
-    invariant keeps_to_link(timeline.events, script)
     invariant if timeline.events.last() is some(last) {
       all_arrive_by(timeline.events, :a, clear_at_us(b, last.at_us), script)
         and all_arrive_by(timeline.events, :b, clear_at_us(a, last.at_us), script)

@@ -2,10 +2,7 @@
 import json { Json }
 import ./contention { AskTime, Entrant, Heard, enters_by_script }
 import ./draws { Message, Noise }
-import ./protocol {
-  keeps_to_handshake, keeps_to_roles, keeps_to_delays, keeps_to_link, losses_in, all_arrive_by,
-  arrival_us, is_quiet, meets_each_request, keeps_to_minimums,
-}
+import ./protocol { all_arrive_by, arrival_us, is_quiet, keeps_to_protocol, losses_in }
 import ./roles { Roles, are_opposite }
 import ./script { Answer, Script, Side, latest_end_us }
 import ./timeline { Action, Event, Timeline, has_asked, is_open, keeps_to_windows }
@@ -132,21 +129,9 @@ pub fn negotiate(
     keeps_to_windows(done.events, script.backoff) and keeps_to_timeouts(done, script)
   }
 
-  claim if result is some(done) {
-    keeps_to_delays(done.events) and meets_each_request(done.events, script)
-  }
-
-  claim if result is some(done) {
-    keeps_to_roles(done.events, agreed) and keeps_to_handshake(done.events, script)
-  }
-
+  claim if result is some(done) { keeps_to_protocol(done.events, script, agreed) }
   claim if result is some(done) { starts_as_shown(done) and swaps_only_by_consent(done) }
-  claim if result is some(done) { stays_switched(done) }
-  claim if result is some(done) { keeps_to_minimums(done.events, script) }
-  claim if result is some(done) {
-    keeps_to_link(done.events, script) and times_out_after_loss(done)
-  }
-
+  claim if result is some(done) { stays_switched(done) and times_out_after_loss(done) }
   claim if result is some(done) {
     a.entrant.asks_at_us == some(done.started_us) or b.entrant.asks_at_us == some(done.started_us)
   }
@@ -267,11 +252,7 @@ spec fn is_stuck(last: Event, deadline_us: Int, script: Script) -> Bool {
 // Plays out the answer to a request. Returns none if that isn't settled before the deadline.
 fn Link.handshake(edit self, script: Script, heard: Heard, answer: Answer) -> (Ending, Int)? {
   proved require heard.at_us < @deadline_us <= latest_end_us and are_opposite(@roles)
-  proved require keeps_to_delays(@timeline.events) and meets_each_request(@timeline.events, script)
-  proved require keeps_to_roles(@timeline.events, @roles)
-  proved require keeps_to_handshake(@timeline.events, script)
-  proved require keeps_to_link(@timeline.events, script)
-  proved require keeps_to_minimums(@timeline.events, script)
+  proved require keeps_to_protocol(@timeline.events, script, @roles)
   proved require is_quiet(@timeline.events, script) and is_open(@timeline.events)
   proved require @timeline.events.last() is some(last)
     and last.action.value is :heard_request
@@ -284,11 +265,7 @@ fn Link.handshake(edit self, script: Script, heard: Heard, answer: Answer) -> (E
 
   // It keeps each of those rules, so the proof of `negotiate` needn't follow every path through it.
   claim @deadline_us == old @deadline_us and @timeline.backoff == old @timeline.backoff
-  claim keeps_to_delays(@timeline.events) and meets_each_request(@timeline.events, script)
-  claim keeps_to_roles(@timeline.events, old @roles)
-  claim keeps_to_handshake(@timeline.events, script)
-  claim keeps_to_link(@timeline.events, script)
-  claim keeps_to_minimums(@timeline.events, script)
+  claim keeps_to_protocol(@timeline.events, script, old @roles)
   claim is_quiet(@timeline.events, script)
   claim @timeline.events.first() == (old @timeline.events).first()
   claim has_asked(@timeline.events, :a) == has_asked(old @timeline.events, :a)

@@ -4,6 +4,18 @@ import ./roles { Role, Roles }
 import ./script { Script, Side }
 import ./timeline { Event, backoffs_in }
 
+// The rules that a negotiation's events keep at every point, if it began in the `agreed` roles.
+// Each part of the simulator has to keep them all, so list a new one here, and claim it of
+// `traces.play`. `keeps_to_windows` isn't here because every Timeline keeps that.
+pub spec fn keeps_to_protocol(events: [Event], script: Script, agreed: Roles) -> Bool {
+  keeps_to_link(events, script)
+    and keeps_to_delays(events)
+    and keeps_to_minimums(events, script)
+    and meets_each_request(events, script)
+    and keeps_to_roles(events, agreed)
+    and keeps_to_handshake(events, script)
+}
+
 // ## The link
 
 pub spec fn is_sending(event: Event) -> Bool {
