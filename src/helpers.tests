@@ -1,13 +1,27 @@
 // Shared by the simulator's tests.
 import ./outcomes { Tally }
+import ./roles { Roles }
 import ./script { Backoff, Draft, PeerScript, Script }
 import ./timeline { Action, Event }
 import ./traces
+
+// The longest time in a script. It isn't taken from script.stet, so that tests notice a change.
+pub const hour_us = 3_600_000_000
+
+pub const a_is_host = Roles { a: :host, b: :device }
+pub const b_is_host = Roles { a: :device, b: :host }
 
 // Nobody asks. A message from a takes 10 us, and one from b takes 20.
 pub const quiet: Script = Draft {
   a: PeerScript { link_delay_us: 10, timeout_us: 1000 },
   b: PeerScript { link_delay_us: 20, timeout_us: 1000 },
+  backoff: Backoff { first_window_us: 16, max_window_us: 256 },
+}
+
+// Both ask at once, and the timeout is tight enough that some seeds stall.
+pub const clash: Script = Draft {
+  a: PeerScript { asks_at_us: [0], link_delay_us: 10, timeout_us: 200 },
+  b: PeerScript { asks_at_us: [0], link_delay_us: 20, timeout_us: 200 },
   backoff: Backoff { first_window_us: 16, max_window_us: 256 },
 }
 
@@ -34,11 +48,4 @@ pub fn told(events: [Event]) -> List<Text> {
     if event.arrives_us is some(at_us) { line.add(", arrives {at_us}") }
     line
   })
-}
-
-// Both ask at once, and the timeout is tight enough that some seeds stall.
-pub const clash: Script = Draft {
-  a: PeerScript { asks_at_us: [0], link_delay_us: 10, timeout_us: 200 },
-  b: PeerScript { asks_at_us: [0], link_delay_us: 20, timeout_us: 200 },
-  backoff: Backoff { first_window_us: 16, max_window_us: 256 },
 }

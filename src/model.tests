@@ -4,6 +4,7 @@
 import format { Flat }
 import random { Rng }
 import ./dice { Dice }
+import ./helpers { hour_us }
 import ./roles { Role, Roles }
 import ./script { Answer, Answers, AskTimes, Backoff, Draft, Loss, PeerScript, Script, Side }
 import ./timeline { Action, Event }
@@ -225,7 +226,6 @@ test "the simulator agrees with the model, on scripts that reach every action" {
 }
 
 test "the simulator agrees with the model, for seeds and windows of every size" {
-  hour_us = 3_600_000_000
   var rng = random.new(1), widest_delay_us = 0
   for _ in 0..5000 {
     var given = some_script(edit rng)

@@ -1,8 +1,6 @@
 import random
-import ./helpers { quiet, told }
+import ./helpers { a_is_host, b_is_host, quiet, told }
 
-const a_is_host = Roles { a: :host, b: :device }
-const b_is_host = Roles { a: :device, b: :host }
 const noise = Noise { seed: 0, negotiation: 0 }
 
 fn intent(asks_at_us: Int?, answer: Answer, seed: Int) -> Intent {

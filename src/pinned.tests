@@ -4,12 +4,11 @@ import codec
 import json
 import sha256 { Sha256 }
 import ./dice { Dice }
-import ./helpers { clash, told }
-import ./outcomes
+import ./helpers { clash, hour_us, told }
+import ./outcomes { Outcome }
 import ./script { Answer, Backoff, Draft, Loss, Micros, PeerScript, Script, Side }
 import ./traces { Seed }
 
-const hour_us = 3_600_000_000
 const largest_seed = 999_999_999_999_999
 
 // Both peers ask at once, and have an hour to settle it.
@@ -83,13 +82,19 @@ fn some_script(edit dice: Dice) -> Script {
   }
 }
 
+// The next digest was taken before an outcome ended with `lost_messages` and `rollbacks`, so this
+// leaves those off. If a message is lost, nothing is cut, and the digest changes as it should.
+fn json_before_losses(outcome: Outcome) -> Text {
+  json.encode(outcome).cut_text(`,"lost_messages":0,`).0 + "}"
+}
+
 test "5,000 scripts of every scale give the traces and outcomes that they always have" {
   var dice = Dice(0, 0), hash = Sha256(), collisions = 0
   for _ in 0..5000 {
     trace = traces.play(some_script(edit dice), dice.below(largest_seed + 1))
     outcome = outcomes.of(trace)
     hash.add(json.encode(trace.negotiations))
-    hash.add(json.encode(outcome).cut_text(`,"lost_messages":0,`).0 + "}")  // As it was pinned.
+    hash.add(json_before_losses(outcome))
     collisions += outcome.tally.value.collisions
   }
 

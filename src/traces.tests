@@ -1,8 +1,5 @@
-import ./helpers { quiet, told }
+import ./helpers { a_is_host, b_is_host, hour_us, quiet, told }
 import ./script { Draft }
-
-const a_is_host = Roles { a: :host, b: :device }
-const b_is_host = Roles { a: :device, b: :host }
 
 fn asking(a_at: [Int], b_at: [Int]) -> Script {
   var busy = quiet
@@ -68,7 +65,6 @@ test "any script plays, and its events are in time order" (given: Script, seed: 
 }
 
 test "the longest times and the most retries don't overflow" {
-  hour_us = 3_600_000_000
   peer = script.PeerScript {
     asks_at_us: List.filled(100, script.Micros(hour_us)),
     answer_delay_us: hour_us,
