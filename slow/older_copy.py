@@ -12,7 +12,7 @@ import tempfile
 import time
 
 sys.path.insert(0, "test")
-from lab import PASSWORD, Client, is_up, join, start_server, wait_until
+from lab import PASSWORD, PEER, Client, join, serving
 
 OLDER_COMMIT = "79c827d"
 PORT = int(os.environ.get("PORT", 8080))
@@ -21,8 +21,8 @@ os.environ["URL"] = f"http://127.0.0.1:{PORT}"
 
 
 def add_example(engineer, **more):
-    a = {"asks_at_us": [0], "link_delay_us": 10, "timeout_us": 200, **more}
-    return engineer.add_script(a, {"first_window_us": 16, "max_window_us": 256}, {**a, "link_delay_us": 20})
+    a = {**PEER, **more}
+    return engineer.add_script(a, b={**a, "link_delay_us": 20})
 
 
 def totals_of(run):
@@ -59,17 +59,11 @@ def check_changing_the_password(ann, ann_at_older):
 with tempfile.TemporaryDirectory() as folder:
     subprocess.run(f"git archive {OLDER_COMMIT} | tar -x -C {folder}", shell=True, check=True)
     subprocess.run(["stet", "build"], cwd=folder, check=True)
-    servers = []
-    try:
-        for port, program in [(OLDER_PORT, f"{folder}/tmp/main"), (PORT, "tmp/main")]:
-            servers.append(start_server(subprocess.DEVNULL, port, program))
-            wait_until(f"{program} is up", lambda: is_up(port))
-
+    with (
+        serving(OLDER_PORT, log=subprocess.DEVNULL, program=f"{folder}/tmp/main"),
+        serving(PORT, log=subprocess.DEVNULL, program="tmp/main"),
+    ):
         ann = join("ann")
         for check in [check_runs_with_minimums, check_runs_without_minimums, check_changing_the_password]:
             check(ann, Client(ann.token, OLDER_PORT))
         print("passed")
-    finally:
-        for server in servers:
-            server.terminate()
-            server.wait()

@@ -11,17 +11,15 @@ import random
 import sys
 from concurrent.futures import ThreadPoolExecutor
 
-from lab import PASSWORD, is_up, join, start_server, wait_until
+from lab import BACKOFF, PASSWORD, PEER, join, serving
 
-PEER = {"asks_at_us": [0], "link_delay_us": 10, "timeout_us": 200}
-BACKOFF = {"first_window_us": 16, "max_window_us": 256}
 SCRIPT = {"a": PEER, "b": PEER, "backoff": BACKOFF}
 LOG = pathlib.Path("server.log")
 
 
 def keep_busy(engineer):
     """Starts some long runs, and returns their script."""
-    script = engineer.add_script(PEER, BACKOFF)
+    script = engineer.add_script()
     runs = [engineer.start_run(script, 100_000) for _ in range(3)]
     engineer.when_begun(runs[0])
     return script
@@ -63,7 +61,7 @@ def check_searching_while_seeds_are_played():
     """Each page has just the matches among the seeds that it says have been played."""
     ed = join("ed")
     lossy = {**PEER, "loss_per_million": {"confirm": 8000}}  # So that all the matches fit on a page.
-    run = ed.start_run(ed.add_script(lossy, BACKOFF), 100_000)
+    run = ed.start_run(ed.add_script(lossy), 100_000)
 
     def search_until_done(order):
         pages = []
@@ -89,7 +87,7 @@ def make_random_changes(engineer, rng, scripts, runs, count):
     for _ in range(count):
         kind = rng.choices(["add script", "start run", "delete run", "delete script"], [2, 5, 2, 1])[0]
         if kind == "add script":
-            scripts.append(engineer.add_script(PEER, BACKOFF))
+            scripts.append(engineer.add_script())
         elif kind == "start run":
             body = {"seed_count": rng.choice([1, 500, 2001])}
             status, text = engineer.reply_to("POST", f"{rng.choice(scripts[-3:])}/runs", body)
@@ -107,7 +105,7 @@ def check_any_changes_at_once():
     with ThreadPoolExecutor(8) as pool:
         work = []
         for engineer in engineers:
-            scripts = [engineer.add_script(PEER, BACKOFF)]
+            scripts = [engineer.add_script()]
             runs = [engineer.start_run(scripts[0], 2001)]
             for _ in range(4):
                 work.append(pool.submit(make_random_changes, engineer, random.Random(len(work)), scripts, runs, 60))
@@ -148,23 +146,19 @@ def check_leaving_among_other_changes():
                 each.result()
 
 
-with LOG.open("w") as log:
-    server = start_server(log)
 try:
-    wait_until("the server is up", is_up)
-    for check in [
-        check_leaving,
-        check_deleting_scripts,
-        check_racing_for_the_quota,
-        check_searching_while_seeds_are_played,
-        check_any_changes_at_once,
-        check_leaving_among_other_changes,
-    ]:
-        check()
+    with LOG.open("w") as log, serving(log=log):
+        for check in [
+            check_leaving,
+            check_deleting_scripts,
+            check_racing_for_the_quota,
+            check_searching_while_seeds_are_played,
+            check_any_changes_at_once,
+            check_leaving_among_other_changes,
+        ]:
+            check()
 
-        # A request may get past a deadlock by trying again, but only after a second has been lost.
-        assert "40P01" not in LOG.read_text(), f"Postgres found a deadlock in {check.__name__}"
+            # A request may get past a deadlock by trying again, but only after a second has been lost.
+            assert "40P01" not in LOG.read_text(), f"Postgres found a deadlock in {check.__name__}"
 finally:
-    server.terminate()
-    server.wait()
     sys.stderr.writelines(line for line in LOG.open() if " audit: " not in line and not line.endswith("ms\n"))

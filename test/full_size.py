@@ -3,7 +3,7 @@
 import csv
 import io
 
-from lab import is_up, join, start_server, wait_until
+from lab import PEER, join, serving
 
 
 def check_largest_run(ann, script, run):
@@ -19,9 +19,8 @@ def check_largest_run(ann, script, run):
 
 
 def check_largest_lossy_run(ann):
-    a = {"asks_at_us": [0], "link_delay_us": 10, "timeout_us": 200}
     b = {"link_delay_us": 20, "timeout_us": 200, "loss_per_million": {"accept": 100_000}}
-    run = ann.start_run(ann.add_script(a, {"first_window_us": 16, "max_window_us": 256}, b), 100_000)
+    run = ann.start_run(ann.add_script(PEER, b=b), 100_000)
     totals = ann.when_done(run)
     assert 9500 <= totals["stalls"] <= 10_500 and totals["swaps"] == 100_000 - totals["stalls"]
     assert totals["lost_messages"] == totals["rollbacks"] == totals["stalls"]
@@ -92,26 +91,17 @@ def check_small_run_beside_costly_ones(ann, script):
     assert waited_for < 2500, f"a small run waited for {waited_for} of the costliest seeds"
 
 
-server = start_server()
-try:
-    wait_until("the server is up", is_up)
+with serving() as [server]:
     ann = join("ann")
-    peer = {"asks_at_us": [0, 5000], "link_delay_us": 10, "timeout_us": 200}
-    script = ann.add_script(peer, {"first_window_us": 16, "max_window_us": 256})
+    script = ann.add_script({**PEER, "asks_at_us": [0, 5000]})
     run = ann.start_run(script, 100_000)
-
     ann.when_begun(run)
     server.kill()
-    server.wait()
-    server = start_server()
-    wait_until("the server is up again", is_up)
 
+with serving():
     check_largest_run(ann, script, run)
     check_largest_lossy_run(ann)
     check_largest_trace(ann)
     check_largest_noisy_trace(ann)
     check_largest_trace_with_minimums(ann)
     check_small_run_beside_costly_ones(ann, script)
-finally:
-    server.terminate()
-    server.wait()

@@ -1,4 +1,5 @@
 """Starts the built server and calls it, for the scripts in this folder."""
+import contextlib
 import json
 import os
 import subprocess
@@ -7,6 +8,10 @@ import urllib.error
 import urllib.request
 
 PASSWORD = "a rather long password"
+
+# If both peers follow these, they ask at once, and some seeds stall.
+PEER = {"asks_at_us": [0], "link_delay_us": 10, "timeout_us": 200}
+BACKOFF = {"first_window_us": 16, "max_window_us": 256}
 
 
 class Client:
@@ -36,7 +41,7 @@ class Client:
     def call(self, method, path, body=None):
         return json.loads(self.send(method, path, body))
 
-    def add_script(self, peer, backoff, b=None):
+    def add_script(self, peer=PEER, backoff=BACKOFF, b=None):
         """Both peers follow `peer`, unless `b` is given. Returns the script's path."""
         script = {"a": peer, "b": b or peer, "backoff": backoff}
         return f"/scripts/{self.call('POST', '/scripts', {'name': 'mine', 'script': script})['id']}"
@@ -64,13 +69,26 @@ def wait_until(what, is_true):
         time.sleep(0.05)
 
 
-def is_up(port=None):
+def is_up(port):
     try:
         return Client(port=port).reply_to("GET", "/healthz")[0] == 200
     except OSError:
         return False
 
 
-def start_server(log=None, port=None, program=None):
-    settings = {**os.environ, "PORT": str(port or os.environ["PORT"])}
-    return subprocess.Popen([program or os.environ["PROGRAM"]], stderr=log, env=settings)
+@contextlib.contextmanager
+def serving(*ports, log=None, program=None):
+    """Starts a copy of the server on each port at once, or just on $PORT, and stops them afterwards.
+
+    The `with` block begins when they're all up, and gets their processes.
+    """
+    ports = ports or [os.environ["PORT"]]
+    command = [program or os.environ["PROGRAM"]]
+    servers = [subprocess.Popen(command, stderr=log, env={**os.environ, "PORT": str(port)}) for port in ports]
+    try:
+        wait_until("every copy is up", lambda: all(is_up(port) for port in ports))
+        yield servers
+    finally:
+        for server in servers:
+            server.terminate()
+            server.wait()

@@ -5,11 +5,9 @@ import os
 import subprocess
 from concurrent.futures import ThreadPoolExecutor
 
-from lab import PASSWORD, Client, is_up, join, start_server, wait_until
+from lab import PASSWORD, Client, join, serving
 
 PORTS = [int(os.environ["PORT"]), int(os.environ["PORT"]) + 1]
-PEER = {"asks_at_us": [0], "link_delay_us": 10, "timeout_us": 200}
-BACKOFF = {"first_window_us": 16, "max_window_us": 256}
 
 
 def token_from(reply):
@@ -34,7 +32,7 @@ def statuses_of(token):
 
 def check_logins_during_a_change(name):
     engineer = join(name)
-    run = engineer.start_run(engineer.add_script(PEER, BACKOFF), 20_000)
+    run = engineer.start_run(engineer.add_script(), 20_000)
     assert statuses_of(engineer.token) == [200, 200]
 
     def steal_tokens(port):
@@ -58,7 +56,7 @@ def check_logins_during_a_change(name):
 def check_writes_during_a_change(name):
     """No write with an earlier token lands once the change has been answered."""
     engineer = join(name)
-    script = engineer.add_script(PEER, BACKOFF)
+    script = engineer.add_script()
 
     def keep_starting_runs(port):
         thief = Client(engineer.token, port)
@@ -93,14 +91,8 @@ def check_two_changes_at_once(name):
         assert bool(log_in(PORTS[0], name, password)) == bool(token)
 
 
-servers = [start_server(subprocess.DEVNULL, port) for port in PORTS]
-try:
-    wait_until("both copies are up", lambda: all(is_up(port) for port in PORTS))
+with serving(*PORTS, log=subprocess.DEVNULL):
     for n in range(5):
         check_logins_during_a_change(f"ann{n}")
         check_writes_during_a_change(f"bo{n}")
         check_two_changes_at_once(f"cy{n}")
-finally:
-    for server in servers:
-        server.terminate()
-        server.wait()
